@@ -1,0 +1,91 @@
+// The convex region that's divided into cells.
+
+import vectors { vec2 }
+import ./geometry/exact { Point }
+import ./geometry/polygons
+
+// Areas and weights are products of two lengths. These limits keep them well inside a float's
+// range.
+const max_coordinate = 1e100
+const min_area = 1e-200
+
+// Lengths under this fraction of the boundary's largest coordinate are taken to be rounding errors.
+// It's about 45 times a float's precision.
+const relative_resolution = 1e-14
+
+pub type BoundaryError = bad_corner(Size) | no_area | not_convex
+
+BoundaryError is Shown {
+  fn text(self) -> Text {
+    match self {
+      :bad_corner(i) => "corner {i} of the boundary has a coordinate outside -1e100 to 1e100"
+      :no_area => "the boundary has no area, or too little to tell from rounding"
+      :not_convex => "the boundary's corners don't go once around a convex shape"
+    }
+  }
+}
+
+pub type Boundary {
+  // These run counterclockwise if y points up, and no three are on one line.
+  pub readonly corners: List<Point>,
+  pub readonly area: F64,
+  // The length below which a difference is taken to be a rounding error.
+  pub readonly resolution: F64,
+} where corners.size >= 3
+
+// The corners may run in either direction. Repeated corners, corners along a side and dents no
+// deeper than rounding are dropped.
+pub fn Boundary.new(corners: [Point]) -> Boundary fails BoundaryError {
+  var largest = 0.0
+  for i, corner in corners {
+    if not is_in_range(corner) { fail :bad_corner(i) }
+    largest = max(largest, corner.max_abs_component())
+  }
+
+  resolution = largest * relative_resolution
+  hull = polygons.hull(copy corners)
+  area = polygons.area(hull)
+  if hull.size < 3 or area < min_area or polygons.is_sliver(hull, resolution) { fail :no_area }
+  if not traces(corners, hull, resolution) and not traces(corners.reversed(), hull, resolution) {
+    fail :not_convex
+  }
+
+  Boundary { corners: hull, area, resolution }
+}
+
+// Returns the rectangle from the origin to (width, height).
+pub fn Boundary.rectangle(width: F64, height: F64) -> Boundary fails BoundaryError {
+  Boundary.new([vec2(0.0, 0.0), vec2(width, 0.0), vec2(width, height), vec2(0.0, height)])
+}
+
+// This is false for a NaN.
+pub fn is_in_range(point: Point) -> Bool {
+  point.x.abs() <= max_coordinate and point.y.abs() <= max_coordinate
+}
+
+// Whether the path goes once around its own hull, counterclockwise, and never leaves its sides.
+fn traces(path: [Point], hull: [Point], resolution: F64) -> Bool {
+  start = path.find(hull[0]) else panic("a hull's corners come from its points")
+  var sides_done = 0
+  for step in 1..=path.size {
+    point = path[(start + step) % path.size]
+    while sides_done < hull.size {
+      decreases hull.size - sides_done
+
+      if (point - hull[(sides_done + 1) % hull.size]).length() > resolution { break }
+      sides_done += 1
+    }
+
+    from = hull[sides_done % hull.size]
+    to = hull[min(sides_done + 1, hull.size) % hull.size]
+    if distance_to_side(point, from, to) > resolution { return false }
+  }
+
+  sides_done == hull.size
+}
+
+fn distance_to_side(point: Point, from: Point, to: Point) -> F64 {
+  direction = (to - from).normalize_or_zero()
+  along = (point - from).dot(direction).clamp(0.0, (to - from).length())
+  (point - from - direction * along).length()
+}

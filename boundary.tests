@@ -1,0 +1,34 @@
+fn path(pairs: [(F64, F64)]) -> List<Point> { pairs.map(((x, y)) => vec2(x, y)) }
+
+test "a boundary may start anywhere, run either way, and have needless corners" {
+  ring = path([(0.0, 0.0), (2.0, 0.0), (4.0, 0.0), (4.0, 3.0), (4.0, 3.0), (0.0, 3.0), (0.0, 0.0)])
+  start = each(0..7)
+  turned = ring[start..] + ring[..start]
+  boundary = Boundary(if each(false, true) { turned.reversed() } else { turned })
+  expect boundary.corners == Boundary.rectangle(4.0, 3.0).corners
+  expect boundary.corners == path([(0.0, 0.0), (4.0, 0.0), (4.0, 3.0), (0.0, 3.0)])
+  expect boundary.area == 12.0
+}
+
+test "a dent is forgiven only if rounding could have made it" {
+  expect Boundary(path([(0.0, 0.0), (1.0, 1e-15), (2.0, 0.0), (0.0, 2.0)])).corners.size == 3
+  expect Boundary(path([(0.0, 0.0), (1.0, 1e-9), (2.0, 0.0), (0.0, 2.0)])) fails :not_convex
+}
+
+test "a path that crosses itself or goes around twice isn't convex" {
+  bow_tie = path([(0.0, 0.0), (1.0, 1.0), (1.0, 0.0), (0.0, 1.0)])
+  star = path([(0.0, 3.0), (2.0, -3.0), (-3.0, 1.0), (3.0, 1.0), (-2.0, -3.0)])
+  triangle = path([(0.0, 0.0), (1.0, 0.0), (0.0, 1.0)])
+  expect Boundary(each(bow_tie, star, triangle + triangle)) fails :not_convex
+}
+
+test "a boundary needs an area" {
+  expect Boundary([]) fails :no_area
+  expect Boundary(path([(0.0, 0.0), (1.0, 1.0), (2.0, 2.0)])) fails :no_area
+  expect Boundary.rectangle(1.0, each(0.0, 1e-15)) fails :no_area
+  expect Boundary.rectangle(1e-170, 1e-170) fails :no_area
+}
+
+test "a corner that's out of range is named" {
+  expect Boundary.rectangle(1.0, each(F64.nan(), F64.infinity(), -2e100)) fails :bad_corner(2)
+}

@@ -1,0 +1,61 @@
+// Convex polygons. Each is a list of corners in counterclockwise order, and may be empty.
+
+import ./exact { Point, turn }
+
+pub fn area(corners: [Point]) -> F64 {
+  var twice = 0.0
+
+  // Measuring from a corner keeps the digits of a small polygon that's far from the origin.
+  for i in 2..corners.size {
+    twice += (corners[i - 1] - corners[0]).cross(corners[i] - corners[0])
+  }
+
+  twice / 2.0
+}
+
+// Returns the lowest and highest corners of the upright box around the points.
+pub fn bounds(points: [Point]) -> (Point, Point) {
+  require not points.is_empty()
+
+  var low = points[0], high = points[0]
+  for point in points {
+    low = low.min(point)
+    high = high.max(point)
+  }
+
+  (low, high)
+}
+
+// Whether the polygon is empty, or no wider on average than the resolution.
+pub fn is_sliver(corners: [Point], resolution: F64) -> Bool {
+  if corners.size < 3 { return true }
+  (low, high) = bounds(corners)
+  area(corners) <= resolution * (high - low).length()
+}
+
+// Returns the smallest convex polygon around the points, starting at its leftmost corner. It turns
+// left at every corner, so it's empty if the points are all on one line.
+pub fn hull(take points: List<Point>) -> List<Point> {
+  points.sort_with((a, b) => a.x < b.x or (a.x == b.x and a.y < b.y))
+  var corners = List<Point>()
+  for point in points { extend_chain(edit corners, 0, point) }
+  rightmost = corners.size - 1
+  for point in reverse points[..max(points.size - 1, 0)] {
+    extend_chain(edit corners, rightmost, point)
+  }
+
+  _ = corners.pop()  // The second chain ends where the first one began.
+  if corners.size < 3 { [] } else { corners }
+}
+
+// Adds a point to the chain that begins at `start`, and drops the corners that it makes needless.
+fn extend_chain(edit corners: List<Point>, start: Int, point: Point) {
+  while corners.size - start >= 2 {
+    decreases corners.size
+
+    if turn(corners[corners.size - 2], corners[corners.size - 1], point) > 0 { break }
+    _ = corners.pop()
+  }
+
+  corners.push(point)
+}

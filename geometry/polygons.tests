@@ -1,0 +1,21 @@
+import vectors { vec2 }
+
+test "a small triangle far from the origin keeps its area" {
+  far = vec2(1e12, -1e12)
+  expect area([far, far + vec2(3.0, 0.0), far + vec2(0.0, 1.0)]) == 1.5
+}
+
+test "a hull is made of the points, turns left, and holds them all" (pairs: List<(u8, u8)>) {
+  points = pairs.map(((x, y)) => vec2(F64(x % 5), F64(y % 5)))
+  corners = hull(points)
+  if corners.is_empty() {
+    expect points.all(a => points.all(b => turn(points[0], a, b) == 0))
+  }
+
+  for i, corner in corners {
+    next = corners[(i + 1) % corners.size]
+    expect points.has(corner) and corners.count(other => other == corner) == 1
+    expect turn(corner, next, corners[(i + 2) % corners.size]) == 1
+    expect points.all(point => turn(corner, next, point) >= 0)
+  }
+}
