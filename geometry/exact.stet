@@ -6,6 +6,9 @@ import vectors { Vec2 }
 
 pub type Point = Vec2<F64>
 
+// A site without its label. Its power at a point is its squared distance minus its weight.
+pub data Seed { position: Point, weight: F64 }
+
 // This is more than all that a formula's products can lose to underflow.
 const underflow = 1e-300
 

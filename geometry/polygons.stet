@@ -13,6 +13,21 @@ pub fn area(corners: [Point]) -> F64 {
   twice / 2.0
 }
 
+// Returns the center of the polygon's area, or none if it has no area.
+pub fn center(corners: [Point]) -> Point? {
+  total = area(corners)
+  if corners.size < 3 or total <= 0.0 { return none }
+
+  var offset = Point.zero()
+  for i in 2..corners.size {
+    a = corners[i - 1] - corners[0]
+    b = corners[i] - corners[0]
+    offset += (a + b) * (a.cross(b) / total)
+  }
+
+  corners[0] + offset / 6.0
+}
+
 // Returns the lowest and highest corners of the upright box around the points.
 pub fn bounds(points: [Point]) -> (Point, Point) {
   require not points.is_empty()
@@ -58,4 +73,17 @@ fn extend_chain(edit corners: List<Point>, start: Int, point: Point) {
   }
 
   corners.push(point)
+}
+
+// Turns an outline that rounding has roughened into a convex polygon. Corners that are within the
+// resolution of each other become one.
+pub fn tidy(outline: [Point], resolution: F64) -> List<Point> {
+  var kept = List<Point>()
+  for point in outline {
+    is_repeat = kept.last() is some(last)
+      and min((point - last).length(), (point - outline[0]).length()) <= resolution
+    if not is_repeat { kept.push(point) }
+  }
+
+  hull(kept)
 }

@@ -19,3 +19,9 @@ test "a hull is made of the points, turns left, and holds them all" (pairs: List
     expect points.all(point => turn(corner, next, point) >= 0)
   }
 }
+
+test "the center is that of the area, and not of the corners" {
+  house = [vec2(0.0, 0.0), vec2(6.0, 0.0), vec2(6.0, 3.0), vec2(3.0, 9.0), vec2(0.0, 3.0)]
+  expect center(house) == vec2(3.0, 3.25)
+  expect center([]) is none
+}

@@ -1,0 +1,55 @@
+// The straight border between two seeds, where their powers are equal.
+
+import math { ExactSum }
+import ./exact { Point, Seed }
+
+// The points whose dot product with `normal` is `offset`. The normal points toward the rival, and
+// its larger component is 1 or -1. The offset may be infinite.
+pub type Border { normal: Point, offset: F64 }
+
+// The seeds have to be at different positions. Swapping them gives exactly the same line, so the
+// cells on its two sides agree.
+pub fn Border.between(owner: Seed, rival: Seed, resolution: F64) -> Border {
+  gap = rival.position - owner.position
+  span = gap.max_abs_component()
+  normal = gap / span
+  middle = (owner.position + rival.position) / 2.0
+
+  // For seeds that are far from the boundary, the terms are huge and nearly cancel.
+  if normal.abs().dot(middle.abs()) * F64.epsilon() > resolution / 16.0 {
+    return Border { normal, offset: power_gap_at_origin(owner, rival) / span / 2.0 }
+  }
+
+  Border { normal, offset: normal.dot(middle) + (owner.weight - rival.weight) / span / 2.0 }
+}
+
+fn power_gap_at_origin(owner: Seed, rival: Seed) -> F64 {
+  var sum = ExactSum.new()
+  sum.add_product(rival.position.x, rival.position.x)
+  sum.add_product(rival.position.y, rival.position.y)
+  sum.add(-rival.weight)
+  sum.add_product(-owner.position.x, owner.position.x)
+  sum.add_product(-owner.position.y, owner.position.y)
+  sum.add(owner.weight)
+  sum.value()
+}
+
+// How far a point is on the rival's side. It's between 1 and 1.42 times the distance.
+fn Border.excess(self, point: Point) -> F64 { @normal.dot(point) - @offset }
+
+// Replaces the contents of `kept` with the part of the outline that's on the owner's side.
+pub fn Border.clip(self, outline: [Point], edit kept: List<Point>) {
+  kept.clear()
+  var from = outline.last() else return
+  var before = @excess(from)
+  for to in outline {
+    after = @excess(to)
+    if (before < 0.0 and after > 0.0) or (before > 0.0 and after < 0.0) {
+      kept.push(from.mix(to, before / (before - after)))
+    }
+
+    if after <= 0.0 { kept.push(to) }
+    from = to
+    before = after
+  }
+}

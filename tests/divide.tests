@@ -1,0 +1,96 @@
+import cells { Boundary, Site, divide }
+import random
+import ./rules { Shape, expect_power_diagram, point, ring }
+
+fn site(x: F64, y: F64, weight: F64 = 0.0) -> Site {
+  Site { label: "{x},{y}", position: point(x, y), weight }
+}
+
+fn areas(sites: [Site]) -> List<F64> {
+  divide(Boundary.rectangle(4.0, 4.0), sites).map(cell => cell.area())
+}
+
+test "a weight pushes a straight border away" {
+  found = divide(Boundary.rectangle(4.0, 2.0), [site(1.0, 1.0, 2.0), site(3.0, 1.0)])
+  expect found[0].corners == [point(0.0, 0.0), point(2.5, 0.0), point(2.5, 2.0), point(0.0, 2.0)]
+  expect found[1].area() == 3.0 and found[1].center() == point(3.25, 1.0)
+}
+
+test "a lone site gets the whole boundary, wherever it is" {
+  boundary = each(Shape.all).boundary()
+  expect divide(boundary, [site(-1e100, 7.0, -1e300)])[0].corners == boundary.corners
+}
+
+test "a site that wins nothing still gets a result" {
+  sites = [site(1.0, 2.0), site(2.0, 2.0, -9.0), site(3.0, 2.0), site(50.0, 2.0)]
+  found = divide(Boundary.rectangle(4.0, 4.0), sites)
+  expect found.map(cell => cell.site) == sites
+  expect found.map(cell => cell.is_empty()) == [false, true, false, true]
+  expect found[1].area() == 0.0 and found[1].center() is none
+}
+
+test "of the sites at one position, the first of the heaviest gets the cell" {
+  expect areas([site(1.0, 1.0), site(1.0, 1.0, 1.0), site(1.0, 1.0, 1.0)]) == [0.0, 16.0, 0.0]
+  expect areas([site(0.0, 1.0), site(-0.0, 0.0), site(-0.0, 1.0)]) == [14.0, 2.0, 0.0]
+}
+
+test "a cell that's thinner than rounding is empty" {
+  expect areas([site(1.0, 2.0), site(2.0, 2.0, -1.0 + 1e-14), site(3.0, 2.0)]) == [8.0, 0.0, 8.0]
+}
+
+test "extreme numbers are handled" {
+  expect areas([site(1.0, 1.0, F64.min_value()), site(2.0, 1.0, F64.max_value())]) == [0.0, 16.0]
+  expect areas([site(0.0, 1.0), site(5e-324, 1.0)]) == [0.0, 16.0]
+  expect areas([site(1.0, 0.0), site(1.0 + F64.epsilon(), 0.0)]) == [4.0, 12.0]
+}
+
+test "distant sites still meet at one point" {
+  // Each weight makes its site's power exactly 0 at the meeting point.
+  meeting = point(1.0, 3.0)
+  positions = [point(3e7, 1e7 + 1.0), point(-2e7, 3e7 + 7.0), point(-1e7, -5e7 + 3.0)]
+  sites = positions.map(p => site(p.x, p.y, (p - meeting).length_squared()))
+  for cell in divide(Boundary.rectangle(4.0, 4.0), sites) {
+    expect cell.corners.any(corner => (corner - meeting).length() < 1e-14)
+  }
+}
+
+test "bad sites are named" {
+  expect areas([]) fails :no_sites
+  expect areas([site(1.0, 1.0), site(each(F64.nan(), 2e100), 1.0)]) fails :bad_position(1)
+  expect areas([site(1.0, 1.0, each(F64.nan(), F64.infinity()))]) fails :bad_weight(0)
+}
+
+// A coarse lattice is full of ties, which are exact for steps of 1 and blurred for steps of 0.7.
+test "sites on a lattice obey the rules" (
+  shape: Shape,
+  is_blurred: Bool,
+  picks: List<(u8, u8, u8)>,
+) {
+  if picks.is_empty() { return }
+  step = if is_blurred { 0.7 } else { 1.0 }
+  sites = picks.map(((x, y, weight)) => {
+    site(step * F64(x % 7) - 1.0, step * F64(y % 7) - 1.0, step * step * F64(weight % 4))
+  })
+
+  expect_power_diagram(shape.boundary(), divide(shape.boundary(), sites))
+}
+
+test "scattered sites obey the rules, at any scale and offset" (shape: Shape, seed: u32) {
+  var rng = random.new(seed)
+  scale = [1e-90, 1.0, 1e90][rng.below(3)]
+  origin = point(1.0, -3.0) * [0.0, 1e6][rng.below(2)]
+  spread = [0.0, 0.3, 10.0][rng.below(3)]
+  boundary = Boundary(shape.boundary().corners.map(corner => (origin + corner) * scale))
+  sites = List.filled_by(1 + rng.below(40), _ => {
+    position = (origin + point(rng.float() * 6.0 - 1.0, rng.float() * 6.0 - 1.0)) * scale
+    site(position.x, position.y, rng.float() * spread * scale * scale)
+  })
+
+  expect_power_diagram(boundary, divide(boundary, sites))
+}
+
+test "sites on a circle obey the rules" {
+  boundary = each(Shape.all).boundary()
+  sites = ring(60, point(2.0, 2.0), 1.0).map(position => site(position.x, position.y))
+  expect_power_diagram(boundary, divide(boundary, sites))
+}

@@ -1,0 +1,68 @@
+// Slow, plain checks of the spec's rules. They only use what a caller can see.
+
+import cells { Boundary, Cell, Point }
+import math { tau }
+
+pub fn point(x: F64, y: F64) -> Point { Point { x, y } }
+
+pub fn ring(count: Size, center: Point, radius: F64) -> List<Point> {
+  List.filled_by(count, i => {
+    angle = tau * F64(i) / F64(count)
+    center + point(angle.cos(), angle.sin()) * radius
+  })
+}
+
+// Each of these is about 4 across, and fits between (0, 0) and (4, 4).
+pub type Shape = square | triangle | strip | disk
+
+pub fn Shape.boundary(self) -> Boundary {
+  match self {
+    :square => Boundary.rectangle(4.0, 4.0)
+    :triangle => Boundary([point(0.0, 0.0), point(0.0, 4.0), point(4.0, 0.0)])
+    :strip => Boundary([point(0.0, 0.0), point(0.1, 0.0), point(4.0, 4.0), point(3.9, 4.0)])
+    :disk => Boundary(ring(40, point(2.0, 2.0), 2.0))
+  }
+}
+
+pub fn shoelace_area(corners: [Point]) -> F64 {
+  var twice = 0.0
+  for i, corner in corners {
+    twice += (corner - corners[0]).cross(corners[(i + 1) % corners.size] - corners[0])
+  }
+
+  twice / 2.0
+}
+
+fn holds(corners: [Point], inner: Point, slack: F64) -> Bool {
+  for i, corner in corners {
+    side = corners[(i + 1) % corners.size] - corner
+    if side.cross(inner - corner) < -slack * side.length() { return false }
+  }
+
+  true
+}
+
+// Each cell is convex, inside the boundary, and inside the region that its site wins. Those regions
+// don't overlap, so if the areas also add up, there are no gaps.
+pub fn expect_power_diagram(boundary: Boundary, found: [Cell]) {
+  slack = 10.0 * boundary.resolution
+  var total = 0.0
+  for cell in found {
+    expect cell.corners.size == 0 or cell.corners.size >= 3
+    expect cell.area().is_near(shoelace_area(cell.corners), 1e-12 * boundary.area)
+    total += cell.area()
+    for corner in cell.corners {
+      expect holds(boundary.corners, corner, slack) and holds(cell.corners, corner, slack)
+      for rival in found {
+        (own, other) = (cell.site.position, rival.site.position)
+
+        // This is the difference of the two powers, factored so that it rounds less.
+        loss = (other - own).dot((corner - own) + (corner - other))
+          + (rival.site.weight - cell.site.weight)
+        expect loss <= 2.0 * slack * (other - own).length()
+      }
+    }
+  }
+
+  expect total.is_near(boundary.area, slack * boundary.area.sqrt() * F64(found.size))
+}
