@@ -21,6 +21,9 @@ pub data Cell {
   site: Site,
   // A convex polygon that runs counterclockwise if y points up. An empty cell has no corners.
   corners: List<Point>,
+  // The indexes of the cells that share a border with this one, in rising order. Meeting at a point
+  // doesn't count.
+  neighbors: List<Size>,
 }
 
 // Each number is a site's index in the caller's list.
@@ -54,5 +57,8 @@ pub fn divide(boundary: Boundary, sites: [Site]) -> List<Cell> fails SiteError {
 
   seeds = sites.map(site => Seed { position: site.position, weight: site.weight })
   found = diagram.without_slivers(boundary, seeds)
-  List.filled_by(sites.size, i => Cell { site: sites[i], corners: found.polygons[i] })
+  neighbors = found.neighbors()
+  List.filled_by(sites.size, i => {
+    Cell { site: sites[i], corners: found.polygons[i], neighbors: neighbors[i] }
+  })
 }

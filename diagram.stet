@@ -5,8 +5,11 @@ import ./geometry/borders { Border }
 import ./geometry/exact { Point, Seed }
 import ./geometry/polygons
 
-// There's a polygon for each seed, in the same order.
-pub data Diagram { polygons: List<List<Point>> }
+// There's a polygon for each seed, in the same order, and one contact for each pair of neighbors.
+pub data Diagram { polygons: List<List<Point>>, contacts: List<Contact> }
+
+// The cells of the seeds at indexes a and b share a border of this length.
+pub data Contact { a: Size, b: Size, length: F64 }
 
 // No two seeds may be at the same position.
 pub fn Diagram.new(boundary: Boundary, seeds: [Seed]) -> Diagram {
@@ -23,7 +26,28 @@ pub fn Diagram.new(boundary: Boundary, seeds: [Seed]) -> Diagram {
     cells.push(polygons.tidy(outline, boundary.resolution))
   }
 
-  Diagram { polygons: cells }
+  var contacts = List<Contact>()
+  for a in 0..seeds.size {
+    for b in 0..a {
+      border = Border.between(seeds[a], seeds[b], boundary.resolution)
+      length = border.shared_length(cells[a], cells[b], boundary.resolution) else continue
+      contacts.push(Contact { a, b, length })
+    }
+  }
+
+  Diagram { polygons: cells, contacts }
+}
+
+// Returns the indexes of each cell's neighbors, in rising order.
+pub fn Diagram.neighbors(self) -> List<List<Size>> {
+  var lists = List.filled(@polygons.size, List<Size>())
+  for contact in @contacts {
+    lists[contact.a].push(contact.b)
+    lists[contact.b].push(contact.a)
+  }
+
+  for edit list in lists { list.sort() }
+  lists
 }
 
 // Returns the diagram of any seeds. A cell that's too thin to tell from rounding is left empty, and
@@ -48,7 +72,11 @@ pub fn without_slivers(boundary: Boundary, seeds: [Seed]) -> Diagram {
 
   var cells = List.filled(seeds.size, List<Point>())
   for at, corners in take diagram.polygons { cells[members[at]] = corners }
-  Diagram { polygons: cells }
+  for edit contact in diagram.contacts {
+    contact = Contact { ..contact, a: members[contact.a], b: members[contact.b] }
+  }
+
+  Diagram { polygons: cells, contacts: diagram.contacts }
 }
 
 // Returns the index of one seed at each position: the heaviest, or the first of those that tie.

@@ -53,3 +53,28 @@ pub fn Border.clip(self, outline: [Point], edit kept: List<Point>) {
     before = after
   }
 }
+
+// Returns the length of border that the two polygons both lie along, or none if they're apart or
+// only meet at a point.
+pub fn Border.shared_length(self, a: [Point], b: [Point], resolution: F64) -> F64? {
+  // A corner may have been merged with a nearby one, and so be a little off the line.
+  slack = 4.0 * resolution
+  (a_start, a_end) = @stretch(a, slack)
+  (b_start, b_end) = @stretch(b, slack)
+  length = (min(a_end, b_end) - max(a_start, b_start)) / @normal.length()
+  if length > slack { length } else { none }
+}
+
+// Returns the positions along the border of the first and last corners that are on it.
+fn Border.stretch(self, corners: [Point], slack: F64) -> (F64, F64) {
+  var start = F64.infinity(), end = -F64.infinity()
+  for corner in corners {
+    if @excess(corner).abs() <= slack {
+      along = @normal.cross(corner)
+      start = min(start, along)
+      end = max(end, along)
+    }
+  }
+
+  (start, end)
+}

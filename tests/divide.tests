@@ -10,6 +10,10 @@ fn areas(sites: [Site]) -> List<F64> {
   divide(Boundary.rectangle(4.0, 4.0), sites).map(cell => cell.area())
 }
 
+fn neighbors(sites: [Site]) -> List<List<Size>> {
+  divide(Boundary.rectangle(4.0, 4.0), sites).map(cell => cell.neighbors)
+}
+
 test "a weight pushes a straight border away" {
   found = divide(Boundary.rectangle(4.0, 2.0), [site(1.0, 1.0, 2.0), site(3.0, 1.0)])
   expect found[0].corners == [point(0.0, 0.0), point(2.5, 0.0), point(2.5, 2.0), point(0.0, 2.0)]
@@ -52,6 +56,25 @@ test "distant sites still meet at one point" {
   for cell in divide(Boundary.rectangle(4.0, 4.0), sites) {
     expect cell.corners.any(corner => (corner - meeting).length() < 1e-14)
   }
+}
+
+test "cells that only meet at a point aren't neighbors" {
+  sites = [site(0.1, 0.3), site(0.7, 0.3), site(0.1, 2.9), site(0.7, 2.9)]
+  expect neighbors(sites) == [[1, 2], [0, 3], [0, 3], [1, 2]]
+}
+
+test "cells whose border is outside the boundary aren't neighbors" {
+  expect neighbors([site(1.0, 0.1), site(2.0, 0.2), site(3.0, 0.1)]) == [[1], [0, 2], [1]]
+}
+
+test "the cells on each side of a vanished one are neighbors" {
+  squeezed = site(2.0, 2.0, -1.0 + each(-1e-14, 0.0, 1e-14))
+  expect neighbors([site(1.0, 2.0), squeezed, site(3.0, 2.0)]) == [[2], [], [0]]
+}
+
+test "two sites that rounding barely separates both border the cell across from them" {
+  sites = [site(1.0, 1.0), site(1.0 + F64.epsilon(), 1.0), site(1.0, 3.0)]
+  expect neighbors(sites) == [[1, 2], [0, 2], [0, 1]]
 }
 
 test "bad sites are named" {

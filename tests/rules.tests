@@ -65,4 +65,28 @@ pub fn expect_power_diagram(boundary: Boundary, found: [Cell]) {
   }
 
   expect total.is_near(boundary.area, slack * boundary.area.sqrt() * F64(found.size))
+  expect_neighbors(found, slack)
+}
+
+// Neighbors are mutual, they touch, and cells with a side in common are neighbors.
+fn expect_neighbors(found: [Cell], slack: F64) {
+  for i, cell in found {
+    expect cell.neighbors.is_sorted() and Set.of(cell.neighbors).size == cell.neighbors.size
+    expect not cell.neighbors.has(i)
+    for j, other in found {
+      expect cell.neighbors.has(j) == other.neighbors.has(i)
+      if j >= i { continue }
+
+      shared = touching(cell, other, slack) + touching(other, cell, slack)
+      if cell.neighbors.has(j) {
+        expect shared.any(a => shared.any(b => (a - b).length() > slack / 10.0))
+      } else {
+        expect shared.all(a => shared.all(b => (a - b).length() < 1e4 * slack))
+      }
+    }
+  }
+}
+
+fn touching(cell: Cell, other: Cell, slack: F64) -> List<Point> {
+  cell.corners.filter(corner => not other.is_empty() and holds(other.corners, corner, slack))
 }
