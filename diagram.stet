@@ -3,7 +3,9 @@
 import ./boundary { Boundary }
 import ./geometry/borders { Border }
 import ./geometry/exact { Point, Seed }
+import ./geometry/ordering
 import ./geometry/polygons
+import ./geometry/triangulation { Triangulation }
 
 // There's a polygon for each seed, in the same order, and one contact for each pair of neighbors.
 pub data Diagram { polygons: List<List<Point>>, contacts: List<Contact> }
@@ -11,26 +13,29 @@ pub data Diagram { polygons: List<List<Point>>, contacts: List<Contact> }
 // The cells of the seeds at indexes a and b share a border of this length.
 pub data Contact { a: Size, b: Size, length: F64 }
 
-// No two seeds may be at the same position.
+// No two seeds may be at the same position. It's fastest if they're in `along_curve` order.
 pub fn Diagram.new(boundary: Boundary, seeds: [Seed]) -> Diagram {
-  var cells = List<List<Point>>(), outline = List<Point>(), clipped = List<Point>()
-  for i, seed in seeds {
+  mesh = Triangulation(seeds, boundary.corners)
+  rivals = mesh.rivals()
+  var cells = List<List<Point>>(), contacts = List<Contact>()
+  var borders = List<Border>(), outline = List<Point>(), clipped = List<Point>()
+  for a, seed in seeds {
+    borders.clear()
+    for b in rivals[a] {
+      borders.push(Border.between(seed, mesh.seeds[b], boundary.resolution))
+    }
+
     outline.clear()
-    outline.extend(boundary.corners)
-    for j, rival in seeds {
-      if j == i { continue }
-      Border.between(seed, rival, boundary.resolution).clip(outline, edit clipped)
+    if not borders.is_empty() { outline.extend(boundary.corners) }
+    for border in borders {
+      border.clip(outline, edit clipped)
       swap(edit outline, edit clipped)
     }
 
     cells.push(polygons.tidy(outline, boundary.resolution))
-  }
-
-  var contacts = List<Contact>()
-  for a in 0..seeds.size {
-    for b in 0..a {
-      border = Border.between(seeds[a], seeds[b], boundary.resolution)
-      length = border.shared_length(cells[a], cells[b], boundary.resolution) else continue
+    for k, b in rivals[a] {
+      if b > a { continue }
+      length = borders[k].shared_length(cells[a], cells[b], boundary.resolution) else continue
       contacts.push(Contact { a, b, length })
     }
   }
@@ -81,8 +86,8 @@ pub fn without_slivers(boundary: Boundary, seeds: [Seed]) -> Diagram {
 
 // Returns the index of one seed at each position: the heaviest, or the first of those that tie.
 fn contenders(seeds: [Seed]) -> List<Size> {
-  var order = List<Size>.filled_by(seeds.size, i => i)
+  var order = ordering.indexes(seeds.size)
   order.sort_by(i => (seeds[i].position.x, seeds[i].position.y, -seeds[i].weight))
   order.dedup_by(i => seeds[i].position)
-  order
+  ordering.along_curve(order.map(i => seeds[i].position)).map(at => order[at])
 }

@@ -28,6 +28,46 @@ fn slow_turn(a: Point, b: Point, c: Point) -> Int {
   cross(n[0].sub(n[4]), n[1].sub(n[5]), n[2].sub(n[4]), n[3].sub(n[5])).sign()
 }
 
+// Whether the seed has less power than a, b and c do at the point where their three powers are
+// equal. They have to be in counterclockwise order.
+pub fn beats(seed: Seed, a: Seed, b: Seed, c: Seed) -> Bool {
+  trio = [a, b, c]
+  var sum = 0.0, magnitude = 0.0, lifts = 1.0
+  for k in 0..3 {
+    distance = (trio[k].position - seed.position).length_squared()
+    advantage = trio[k].weight - seed.weight
+    u = trio[(k + 1) % 3].position - seed.position
+    v = trio[(k + 2) % 3].position - seed.position
+    sum += (distance - advantage) * u.cross(v)
+    magnitude += (distance + advantage.abs()) * ((u.x * v.y).abs() + (u.y * v.x).abs())
+    lifts += distance + advantage.abs()
+  }
+
+  if sum.abs() > 4e-15 * magnitude + underflow * lifts { return sum > 0.0 }
+  slow_beats(seed, trio)
+}
+
+fn slow_beats(seed: Seed, trio: [Seed; 3]) -> Bool {
+  // Multiplying a weight by this 1 scales it twice, as a squared distance is.
+  var numbers: List<F64> = [1.0]
+  for each in [seed, trio[0], trio[1], trio[2]] {
+    numbers.extend([each.position.x, each.position.y, each.weight])
+  }
+
+  n = whole_numbers(numbers)
+  x = List.filled_by(3, k => n[4 + 3 * k].sub(n[1]))
+  y = List.filled_by(3, k => n[5 + 3 * k].sub(n[2]))
+  var sum = Integer.from_int(0)
+  for k in 0..3 {
+    (u, v) = ((k + 1) % 3, (k + 2) % 3)
+    advantage = n[6 + 3 * k].sub(n[3]).mul(n[0])
+    lift = x[k].mul(x[k]).add(y[k].mul(y[k])).sub(advantage)
+    sum = sum.add(lift.mul(cross(x[u], y[u], x[v], y[v])))
+  }
+
+  sum.sign() > 0
+}
+
 fn cross(ax: Integer, ay: Integer, bx: Integer, by: Integer) -> Integer {
   ax.mul(by).sub(ay.mul(bx))
 }

@@ -1,0 +1,149 @@
+// Finds the few rivals that shape each seed's cell, from the regular (weighted Delaunay)
+// triangulation of the seeds. It's built by Bowyer and Watson's method, with exact tests, so ties
+// can't leave it inconsistent.
+
+import vectors { vec2 }
+import ./exact { Point, Seed, beats, turn }
+import ./ordering
+import ./polygons
+
+// The corners run counterclockwise. Side k goes from corner k to the next one, and `across` has the
+// triangle on its other side.
+type Triangle { corners: [Size; 3], across: [Size?; 3], is_live: Bool = true }
+
+// A side of the hole that a new seed makes.
+type Side { from: Size, to: Size, outside: Size? }
+
+pub type Triangulation {
+  // The caller's seeds, and then three that surround them and win nothing in the region.
+  pub readonly seeds: List<Seed>,
+  triangles: List<Triangle>,
+  vacant: List<Size> = [],
+  newest: Size = 0,
+  // The rest is scratch space for `insert`.
+  rim: List<Side> = [],
+  triangle_from: List<Size>,
+}
+
+// No two seeds may be at the same position. It's fastest if they're in `along_curve` order.
+pub fn Triangulation.new(seeds: [Seed], region: [Point]) -> Triangulation {
+  count = seeds.size
+  var mesh = Triangulation {
+    seeds: seeds + surrounding(seeds, region),
+    triangles: [Triangle { corners: [count, count + 1, count + 2], across: [none; 3] }],
+    triangle_from: List<Size>.filled(count + 3, 0),
+  }
+
+  for i in ordering.coarse_to_fine(count) { mesh.insert(i) }
+  mesh
+}
+
+// Returns, for each seed, those whose cells border its own in the whole plane. A seed that has none
+// wins nothing.
+pub fn Triangulation.rivals(self) -> List<List<Size>> {
+  var lists = List.filled(@seeds.size, List<Size>())
+  for triangle in @triangles {
+    if not triangle.is_live { continue }
+    for k in 0..3 {
+      lists[triangle.corners[k]].push(triangle.corners[(k + 1) % 3])
+    }
+  }
+
+  lists
+}
+
+// These are no heavier than the heaviest seed, and are farther than it from all of the region.
+fn surrounding(seeds: [Seed], region: [Point]) -> List<Seed> {
+  weight = seeds.map(seed => seed.weight).max() else 0.0
+  (low, high) = polygons.bounds(seeds.map(seed => seed.position) + region)
+  reach = 8.0 * (high - low).length()
+  directions = [vec2(-1.0, -1.0), vec2(1.0, -1.0), vec2(0.0, 1.0)]
+  directions.map(direction => Seed { position: low + direction * reach, weight })
+}
+
+fn Triangulation.insert(edit self, seed: Size) {
+  start = @locate(@seeds[seed].position)
+  if @is_beaten(start, seed) {
+    @dig_hole(start, seed)
+    @fill_hole(seed)
+  }
+}
+
+// Walks to a triangle that holds the point. In a regular triangulation, the walk can't go in a
+// circle.
+fn Triangulation.locate(self, point: Point) -> Size {
+  var at = @newest
+  for _ in 0..@triangles.size {
+    side = @side_facing(at, point) else return at
+    at = @triangles[at].across[side] else panic("every seed is inside the surrounding three")
+  }
+
+  panic("the walk to a seed went in a circle")
+}
+
+fn Triangulation.side_facing(self, triangle: Size, point: Point) -> Int? {
+  corners = @triangles[triangle].corners
+  for k in 0..3 {
+    from = @seeds[corners[k]].position
+    to = @seeds[corners[(k + 1) % 3]].position
+    if turn(from, to, point) < 0 { return k }
+  }
+
+  none
+}
+
+fn Triangulation.is_beaten(self, triangle: Size, seed: Size) -> Bool {
+  corners = @triangles[triangle].corners
+  beats(@seeds[seed], @seeds[corners[0]], @seeds[corners[1]], @seeds[corners[2]])
+}
+
+// Removes the triangles that the seed beats, and lists the sides of the hole in `rim`. Any seed
+// that was wholly inside the hole has lost its cell.
+fn Triangulation.dig_hole(edit self, start: Size, seed: Size) {
+  @rim.clear()
+  var done = @vacant.size
+  @remove(start)
+  while done < @vacant.size {
+    triangle = @triangles[@vacant[done]]
+    done += 1
+    for k in 0..3 {
+      outside = triangle.across[k]
+      if outside is some(other) and not @triangles[other].is_live { continue }
+      if outside is some(other) and @is_beaten(other, seed) {
+        @remove(other)
+      } else {
+        @rim.push(Side { from: triangle.corners[k], to: triangle.corners[(k + 1) % 3], outside })
+      }
+    }
+  }
+}
+
+fn Triangulation.remove(edit self, triangle: Size) {
+  @triangles[triangle].is_live = false
+  @vacant.push(triangle)
+}
+
+// Joins each side of the hole to the seed.
+fn Triangulation.fill_hole(edit self, seed: Size) {
+  for side in @rim {
+    triangle = Triangle { corners: [side.from, side.to, seed], across: [side.outside, none, none] }
+    @newest = @vacant.pop() else @triangles.size
+    if @newest == @triangles.size {
+      @triangles.push(triangle)
+    } else {
+      @triangles[@newest] = triangle
+    }
+
+    @triangle_from[side.from] = @newest
+    if side.outside is some(other) {
+      k = @triangles[other].corners.find(side.to) else panic("adjacent triangles share corners")
+      @triangles[other].across[k] = @newest
+    }
+  }
+
+  for side in @rim {
+    (this, next) = (@triangle_from[side.from], @triangle_from[side.to])
+    @triangles[this].across[1] = next
+    @triangles[next].across[2] = this
+  }
+}
