@@ -3,9 +3,13 @@
 
 pub module
 
+import math
 import ./boundary as boundaries
 import ./diagram
+import ./fitting/newton { Goal }
+import ./fitting/start
 import ./geometry/exact { Seed }
+import ./geometry/ordering
 import ./geometry/polygons
 
 // This is std's two-dimensional vector, as in `Point { x: 1.0, y: 2.0 }`.
@@ -27,7 +31,13 @@ pub data Cell {
 }
 
 // Each number is a site's index in the caller's list.
-pub type SiteError = no_sites | bad_position(Size) | bad_weight(Size)
+pub type SiteError =
+  | no_sites
+  | bad_position(Size)
+  | bad_weight(Size)
+  | bad_share(Size)
+  | no_shares
+  | same_position(Size, Size)
 
 SiteError is Shown {
   fn text(self) -> Text {
@@ -35,6 +45,10 @@ SiteError is Shown {
       :no_sites => "there are no sites to divide the boundary among"
       :bad_position(i) => "site {i} has a coordinate outside -1e100 to 1e100"
       :bad_weight(i) => "the weight of site {i} isn't finite"
+      :bad_share(i) => "the share of site {i} is negative or isn't finite"
+      :no_shares => "no site has a share above zero"
+      :same_position(a, b) =>
+        "sites {a} and {b} are at the same position, so only one can have a cell"
     }
   }
 }
@@ -61,4 +75,124 @@ pub fn divide(boundary: Boundary, sites: [Site]) -> List<Cell> fails SiteError {
   List.filled_by(sites.size, i => {
     Cell { site: sites[i], corners: found.polygons[i], neighbors: neighbors[i] }
   })
+}
+
+// A site that asks for a part of the boundary's area. Shares are in any unit, since each is divided
+// by their total. A share of 0 gets an empty cell.
+pub data Target { label: Text, position: Point, share: F64 }
+
+pub type Tolerance = F64 where 0.0 <= it < F64.infinity()
+
+pub data FitOptions {
+  // How far an area may be from its target, as a fraction of that target.
+  tolerance: Tolerance = 1e-6,
+  // How many times the weights may be adjusted.
+  max_steps: Size = 1000,
+}
+
+// Each list has an item for each target, in the same order.
+pub data Layout {
+  cells: List<Cell>,
+  target_areas: List<F64>,
+  // Each is a cell's area minus its target area.
+  area_errors: List<F64>,
+  // How many times the weights were adjusted.
+  steps: Size,
+}
+
+// Every case has cells that cover the boundary, but only `fitted` has them all within the
+// tolerance.
+pub type Fit =
+  | fitted(Layout)
+  // More steps may help.
+  | out_of_steps(Layout)
+  // Floats are too coarse to get any closer.
+  | stalled(Layout)
+
+// Returns the layout, however close it came.
+pub fn Fit.layout(self) -> read Layout {
+  match self {
+    :fitted(layout) | :out_of_steps(layout) | :stalled(layout) => layout
+  }
+}
+
+// Looks for the weights that give each site its share of the boundary's area. The cells are those
+// that `divide` returns for the sites in the result.
+pub fn fit(boundary: Boundary, targets: [Target], options: FitOptions = FitOptions {}) -> Fit
+    fails SiteError {
+  members = sharers(targets)
+  fractions = fractions_of_total(targets.map(target => target.share))
+  goal = Goal { boundary, targets: members.map(i => fractions[i]), tolerance: options.tolerance }
+  var trial = start.cold(goal, members.map(i => targets[i].position))
+  steps = newton.tune(edit trial, goal, options.max_steps)
+
+  cells = divide(boundary, tuned_sites(boundary, targets, members, trial.seeds))
+  target_areas = fractions.map(fraction => fraction * boundary.area)
+  area_errors = List.filled_by(cells.size, i => cells[i].area() - target_areas[i])
+  layout = Layout { cells, target_areas, area_errors, steps }
+  if layout.is_within(options.tolerance) { return :fitted(layout) }
+  if steps < options.max_steps { :stalled(layout) } else { :out_of_steps(layout) }
+}
+
+fn Layout.is_within(self, tolerance: F64) -> Bool {
+  for i, error in @area_errors {
+    if not (error.abs() <= tolerance * @target_areas[i]) { return false }
+  }
+
+  true
+}
+
+// Returns a site for each target. Those that aren't members get no area.
+fn tuned_sites(
+  boundary: Boundary,
+  targets: [Target],
+  members: [Size],
+  seeds: [Seed],
+) -> List<Site> {
+  weight = losing_weight(boundary, seeds[0])
+  var all = targets.map(target => Seed { position: target.position, weight })
+  for at, seed in seeds { all[members[at]] = seed }
+  List.filled_by(targets.size, i => Site {
+    label: targets[i].label,
+    position: all[i].position,
+    weight: all[i].weight,
+  })
+}
+
+// Checks the targets, and returns the indexes of those that have a share, in `along_curve` order.
+fn sharers(targets: [Target]) -> List<Size> fails SiteError {
+  if targets.is_empty() { fail :no_sites }
+  var members = List<Size>(), owners = Map<(u64, u64), Size>()
+  for i, target in targets {
+    if not boundaries.is_in_range(target.position) { fail :bad_position(i) }
+    if not (0.0 <= target.share < F64.infinity()) { fail :bad_share(i) }
+    if target.share == 0.0 { continue }
+
+    // Adding 0 turns -0 into 0.
+    owner =
+      owners.get_or_insert(((target.position.x + 0.0).bits(), (target.position.y + 0.0).bits()), i)
+    if owner != i { fail :same_position(owner, i) }
+    members.push(i)
+  }
+
+  if members.is_empty() { fail :no_shares }
+  ordering.along_curve(members.map(i => targets[i].position)).map(at => members[at])
+}
+
+fn fractions_of_total(shares: [F64]) -> List<F64> {
+  // The plain total could overflow.
+  largest = shares.max() else return []
+  scaled = shares.map(share => share / largest)
+  total = math.exact_sum(scaled)
+  scaled.map(share => share / total)
+}
+
+// Returns a weight with which a site, wherever it is, loses all of the boundary to the seed.
+fn losing_weight(boundary: Boundary, seed: Seed) -> F64 {
+  var farthest = 0.0
+  for corner in boundary.corners {
+    farthest = max(farthest, (corner - seed.position).length_squared())
+  }
+
+  -2.0 * (farthest + seed.weight.abs())
 }

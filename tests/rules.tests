@@ -1,7 +1,8 @@
 // Slow, plain checks of the spec's rules. They only use what a caller can see.
 
-import cells { Boundary, Cell, Point }
+import cells { Boundary, Cell, Fit, FitOptions, Point, Target }
 import math { tau }
+import random { Rng }
 
 pub fn point(x: F64, y: F64) -> Point { Point { x, y } }
 
@@ -59,7 +60,7 @@ pub fn expect_power_diagram(boundary: Boundary, found: [Cell]) {
         // This is the difference of the two powers, factored so that it rounds less.
         loss = (other - own).dot((corner - own) + (corner - other))
           + (rival.site.weight - cell.site.weight)
-        expect loss <= 2.0 * slack * (other - own).length()
+        expect loss <= 2.0 * slack * (other.x - own.x).hypot(other.y - own.y)
       }
     }
   }
@@ -80,13 +81,45 @@ fn expect_neighbors(found: [Cell], slack: F64) {
       shared = touching(cell, other, slack) + touching(other, cell, slack)
       if cell.neighbors.has(j) {
         expect shared.any(a => shared.any(b => (a - b).length() > slack / 10.0))
-      } else {
+      } else if not cell.neighbors.any(k => other.neighbors.has(k) and is_thin(found[k], slack)) {
         expect shared.all(a => shared.all(b => (a - b).length() < 1e4 * slack))
       }
     }
   }
 }
 
+// Cells on each side of such a cell seem to touch, though it's between them.
+fn is_thin(cell: Cell, slack: F64) -> Bool {
+  cell.corners.any(corner => cell.area() <= slack * (corner - cell.corners[0]).length())
+}
+
 fn touching(cell: Cell, other: Cell, slack: F64) -> List<Point> {
   cell.corners.filter(corner => not other.is_empty() and holds(other.corners, corner, slack))
+}
+
+// Returns up to 30 targets in and around the shapes. Their shares differ up to a thousandfold, and
+// a few are 0.
+pub fn scattered(edit rng: Rng) -> List<Target> {
+  List.filled_by(1 + rng.below(30), i => {
+    position = point(rng.float() * 6.0 - 1.0, rng.float() * 6.0 - 1.0)
+    share = if i > 0 and rng.chance(0.1) { 0.0 } else { 1000.0.pow(rng.float()) }
+    Target { label: "site {i}", position, share }
+  })
+}
+
+// The areas and targets are worked out again here, from the corners and the shares.
+pub fn expect_fitted(boundary: Boundary, targets: [Target], options: FitOptions, outcome: Fit) {
+  expect outcome is :fitted(_)
+  layout = outcome.layout()
+  expect layout.cells.map(cell => cell.site.label) == targets.map(target => target.label)
+  expect_power_diagram(boundary, layout.cells)
+
+  total = targets.sum(target => target.share)
+  for i, target in targets {
+    wanted = shoelace_area(boundary.corners) * target.share / total
+    error = shoelace_area(layout.cells[i].corners) - wanted
+    expect error.abs() <= options.tolerance * wanted
+    expect layout.target_areas[i].is_near(wanted, 1e-12 * wanted)
+    expect layout.area_errors[i].is_near(error, 1e-12 * wanted)
+  }
 }

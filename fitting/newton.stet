@@ -1,0 +1,124 @@
+// Tunes weights toward target areas, by the damped Newton method of Kitagawa, Mérigot and Thibert.
+// It needs every cell to have some area at the start, and takes no step that empties one.
+
+import math
+import ../boundary { Boundary }
+import ../diagram { Diagram }
+import ../geometry/exact { Point, Seed }
+import ../geometry/polygons
+import ./laplacian { Link }
+
+// A step this much shorter than Newton's changes nothing that a float can hold.
+const shortest_stride = 1e-16
+
+// The part of the area that's shared evenly while the cells find their places.
+const padding = 0.3
+
+// The targets are fractions of the boundary's area. They're positive, and add up to 1.
+pub data Goal { boundary: Boundary, targets: List<F64>, tolerance: F64 }
+
+// Some seeds, and the cells that they get. The areas are fractions too, and a sliver's is 0.
+pub type Trial { pub readonly seeds: List<Seed>, pub readonly diagram: Diagram, areas: List<F64> }
+
+pub fn Trial.new(boundary: Boundary, take seeds: List<Seed>) -> Trial {
+  diagram = Diagram(boundary, seeds)
+  areas = diagram.polygons.map(corners => {
+    is_sliver = polygons.is_sliver(corners, boundary.resolution)
+    if is_sliver { 0.0 } else { polygons.area(corners) / boundary.area }
+  })
+
+  Trial { seeds, diagram, areas }
+}
+
+pub fn Trial.has_every_cell(self) -> Bool { @areas.all(area => area > 0.0) }
+
+// The sum of the squares of the errors. It leaves out half of each cell's tolerance, or rounding in
+// the large cells would hide all progress in the tiny ones.
+pub fn Trial.misfit(self, goal: Goal) -> F64 {
+  var sum = 0.0
+  for i, target in goal.targets {
+    sum += max((@areas[i] - target).abs() - target * goal.tolerance / 2.0, 0.0).powi(2)
+  }
+
+  sum
+}
+
+fn Trial.worst_error(self, goal: Goal) -> F64 {
+  var worst = 0.0
+  for i, target in goal.targets { worst = max(worst, (@areas[i] - target).abs() / target) }
+  worst
+}
+
+// Improves the trial until it meets the goal, no step helps, or it has taken `max_steps`. Returns
+// the number of steps that it took.
+pub fn tune(edit trial: Trial, goal: Goal, max_steps: Size) -> Size {
+  if not trial.has_every_cell() or trial.worst_error(goal) <= goal.tolerance { return 0 }
+
+  // Tiny cells are easily emptied, which keeps steps short. So they're held larger until the cells
+  // are about where they belong.
+  even = 1.0 / F64(goal.targets.size)
+  targets = goal.targets.map(target => (1.0 - padding) * target + padding * even)
+  steps = approach(edit trial, Goal { boundary: goal.boundary, targets, tolerance: 0.5 }, max_steps)
+  steps + approach(edit trial, goal, max_steps - steps)
+}
+
+fn approach(edit trial: Trial, goal: Goal, max_steps: Size) -> Size {
+  var stride = 1.0
+  for steps in 0..max_steps {
+    if trial.worst_error(goal) <= goal.tolerance { return steps }
+
+    // A stride that was just needed is a good guess at the next one.
+    stride = step(edit trial, goal, min(2.0 * stride, 1.0)) else return steps
+  }
+
+  max_steps
+}
+
+// Moves the weights by the longest stride that helps, and returns it.
+fn step(edit trial: Trial, goal: Goal, longest: F64) -> F64? {
+  changes = newton_changes(trial, goal)
+  misfit = trial.misfit(goal)
+  var stride = longest
+  while stride >= shortest_stride {
+    seeds = List.filled_by(changes.size, i => {
+      Seed { ..trial.seeds[i], weight: trial.seeds[i].weight + stride * changes[i] }
+    })
+
+    if seeds == trial.seeds or seeds.any(seed => not seed.weight.is_finite()) { return none }
+    next = Trial(goal.boundary, seeds)
+    if keeps_cells(trial, next, goal) and next.misfit(goal) < (1.0 - stride / 2.0) * misfit {
+      trial = next
+      return stride
+    }
+
+    stride /= 2.0
+  }
+
+  none
+}
+
+// A cell that all but vanished would make the steps after it very short.
+fn keeps_cells(before: Trial, after: Trial, goal: Goal) -> Bool {
+  for i, target in goal.targets {
+    if after.areas[i] <= 0.1 * min(before.areas[i], target) { return false }
+  }
+
+  true
+}
+
+// Returns the changes of weight that would meet the targets, if areas were linear in the weights.
+fn newton_changes(trial: Trial, goal: Goal) -> List<F64> {
+  // A unit of weight moves a border by 1 / (2 * distance), and it sweeps that times its length.
+  links = trial.diagram.contacts.map(contact => {
+    gap = trial.seeds[contact.a].position - trial.seeds[contact.b].position
+    distance = gap.x.hypot(gap.y)  // Its square may be too small for a float.
+    Link { a: contact.a, b: contact.b, conductance: contact.length / (2.0 * distance) }
+  })
+
+  // The total area can't change, so what rounding has added to it is spread over the targets.
+  scale = math.exact_sum(trial.areas) / math.exact_sum(goal.targets)
+  growth = List.filled_by(trial.areas.size, i => goal.targets[i] * scale - trial.areas[i])
+  precision = 0.01 * min(trial.worst_error(goal), 1.0)
+  allowances = List.filled_by(growth.size, i => precision * min(trial.areas[i], goal.targets[i]))
+  laplacian.solve(links, growth, allowances).map(level => level * goal.boundary.area)
+}

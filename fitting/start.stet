@@ -1,0 +1,53 @@
+// Chooses the weights that tuning starts from.
+
+import ../boundary { Boundary }
+import ../geometry/exact { Point, Seed }
+import ../geometry/polygons
+import ./newton { Goal, Trial }
+
+// Returns a trial in which every cell has some area, unless rounding prevents it. The positions
+// have to be different.
+pub fn cold(goal: Goal, positions: [Point]) -> Trial {
+  plain = Trial(goal.boundary, positions.map(position => Seed { position, weight: 0.0 }))
+  if positions.size == 1 { return plain }
+  better(goal, plain, Trial(goal.boundary, spread_out(goal.boundary, positions)))
+}
+
+fn better(goal: Goal, take a: Trial, take b: Trial) -> Trial {
+  if a.has_every_cell() != b.has_every_cell() {
+    return if a.has_every_cell() { a } else { b }
+  }
+
+  if a.misfit(goal) <= b.misfit(goal) { a } else { b }
+}
+
+// Returns seeds with the cells that unweighted sites would have, if they were all moved and scaled
+// to just fit inside the boundary. Each such site is in its own cell, so none is empty.
+fn spread_out(boundary: Boundary, positions: [Point]) -> List<Seed> {
+  center = polygons.center(boundary.corners) else panic("a boundary has an area")
+  (low, high) = polygons.bounds(positions)
+  middle = (low + high) / 2.0
+  extent = (high - low).max_abs_component()
+  size = largest_fit(boundary, center, positions.map(position => (position - middle) / extent))
+
+  positions.map(position => {
+    offset = position - middle
+    weight = offset.dot(offset + (middle - center) * 2.0 - offset / extent * size)
+    Seed { position, weight }
+  })
+}
+
+// Returns the most that the offsets from the center can be multiplied by, and stay in the boundary.
+fn largest_fit(boundary: Boundary, center: Point, offsets: [Point]) -> F64 {
+  var size = F64.infinity()
+  for i, corner in boundary.corners {
+    side = boundary.corners[(i + 1) % boundary.corners.size] - corner
+    room = side.cross(center - corner)
+    for offset in offsets {
+      reach = offset.cross(side)
+      if reach > 0.0 { size = min(size, room / reach) }
+    }
+  }
+
+  size
+}

@@ -1,0 +1,114 @@
+import cells { Boundary, FitOptions, Target, divide, fit }
+import random
+import ./rules { Shape, expect_fitted, expect_power_diagram, point, ring, scattered }
+
+fn target(x: F64, y: F64, share: F64 = 1.0) -> Target {
+  Target { label: "{x},{y}", position: point(x, y), share }
+}
+
+fn square() -> Boundary { Boundary.rectangle(4.0, 4.0) }
+
+test "two shares move the border to where it splits the area" {
+  :fitted(layout) =
+    fit(square(), [target(1.0, 2.0, 30.0), target(3.0, 2.0, 10.0)]) else panic("missed")
+  expect layout.target_areas == [12.0, 4.0]
+  expect layout.cells[0].corners[1].x.is_near(3.0, 1e-6)
+  expect (layout.cells[0].site.weight - layout.cells[1].site.weight).is_near(4.0, 1e-5)
+}
+
+test "a lone site needs no steps" {
+  outcome = fit(square(), [target(9.0, 9.0)], FitOptions { tolerance: 0.0, max_steps: 0 })
+  expect outcome is :fitted(layout) and layout.steps == 0 and layout.area_errors == [0.0]
+}
+
+test "scattered sites are fitted where they are" (shape: Shape, seed: u32) {
+  var rng = random.new(seed)
+  targets = scattered(edit rng)
+  options = FitOptions { tolerance: [0.1, 1e-6, 1e-8][rng.below(3)] }
+  outcome = fit(shape.boundary(), targets, options)
+  expect_fitted(shape.boundary(), targets, options, outcome)
+
+  found = outcome.layout().cells
+  expect found.map(cell => cell.site.position) == targets.map(each => each.position)
+  expect divide(shape.boundary(), found.map(cell => cell.site)) == found
+}
+
+test "awkward arrangements are fitted" {
+  positions = each(
+    List.filled_by(16, i => point(F64(i % 4), F64(i / 4))),
+    List.filled_by(16, i => point(F64(i), 1.0)),
+    List.filled_by(16, i => point(F64(i * i), F64(i * i)) * 0.1),
+    ring(16, point(2.0, 2.0), 1.0),
+    ring(16, point(-300.0, 100.0), 1.0),
+    ring(16, point(0.0, 0.0), 1e-200),
+    ring(15, point(1.0, 1.0), 1e-5) + [point(3.0, 3.0)],
+  )
+
+  boundary = each(Shape.all).boundary()
+  targets = List.filled_by(16, i => target(positions[i].x, positions[i].y, F64(1 + i * 7 % 16)))
+  expect_fitted(boundary, targets, FitOptions {}, fit(boundary, targets))
+}
+
+test "a fit works at any scale" {
+  scale = each(1e-95, 1e95)
+  boundary = Boundary.rectangle(scale, scale)
+  targets = [target(0.0, 0.0, 1.0), target(scale, 0.0, 2.0), target(scale, scale, 5.0)]
+  expect_fitted(boundary, targets, FitOptions {}, fit(boundary, targets))
+}
+
+test "shares may be huge, tiny or very uneven" {
+  (large, small) = each((1e308, 1e308), (5e-324, 5e-324), (1.0, 1e-12))
+  targets = [
+    target(1.0, 1.0, large),
+    target(3.0, 1.0, large),
+    target(2.0, 3.0, large),
+    target(2.0, 2.0, small),
+  ]
+  :fitted(layout) = fit(square(), targets) else panic("missed")
+  expect layout.cells[3].area()
+    .is_near(16.0 / (3.0 * (large / small) + 1.0), 16e-6 * (small / large))
+}
+
+test "a share of zero gets an empty cell, even on top of another site" {
+  targets = [target(1.0, 1.0, 0.0), target(1.0, 1.0), target(3.0, 3.0, 0.0), target(9.0, 1.0, 3.0)]
+  outcome = fit(square(), targets)
+  expect_fitted(square(), targets, FitOptions {}, outcome)
+  expect outcome.layout().cells.map(cell => cell.is_empty()) == [true, false, true, false]
+}
+
+test "running out of steps isn't a success, and the errors are reported" {
+  targets = [target(1.0, 1.0, 1.0), target(3.0, 1.0, 50.0), target(2.0, 3.0, 7.0)]
+  max_steps = each(0, 1, 2)
+  :out_of_steps(layout) = fit(square(), targets, FitOptions { max_steps }) else panic("wrong case")
+  expect layout.steps == max_steps and layout.area_errors.any(error => error.abs() > 1e-3)
+  for i, cell in layout.cells {
+    expect layout.area_errors[i] == cell.area() - layout.target_areas[i]
+  }
+
+  expect_power_diagram(square(), layout.cells)
+}
+
+test "a tolerance that floats can't meet stalls soon, and close by" {
+  targets = ring(12, point(2.0, 2.0), 1.0).map(at => target(at.x, at.y, at.x))
+  :stalled(layout) = fit(square(), targets, FitOptions { tolerance: 0.0 }) else panic("wrong case")
+  expect layout.steps < 50 and layout.area_errors.all(error => error.abs() < 1e-12)
+}
+
+test "a share that's too small to draw isn't a success, but the others are still met" {
+  targets = [target(1.0, 1.0), target(2.0, 1.0, 1e-40), target(3.0, 1.0, 3.0)]
+  :stalled(layout) = fit(square(), targets) else panic("wrong case")
+  expect layout.area_errors.all(error => error.abs() < 1e-9)
+  expect_power_diagram(square(), layout.cells)
+}
+
+test "bad targets are named" {
+  good = target(0.0, 1.0)
+  expect fit(square(), []) fails :no_sites
+  expect fit(square(), [target(1.0, 1.0, 0.0)]) fails :no_shares
+  expect fit(square(), [good, target(F64.nan(), 1.0)]) fails :bad_position(1)
+  expect fit(square(), [
+    good,
+    target(1.0, 1.0, each(-1.0, F64.nan(), F64.infinity())),
+  ]) fails :bad_share(1)
+  expect fit(square(), [good, target(1.0, 1.0), target(-0.0, 1.0)]) fails :same_position(0, 2)
+}
