@@ -6,6 +6,7 @@ pub module
 import math
 import ./boundary as boundaries
 import ./diagram
+import ./fitting/centering
 import ./fitting/newton { Goal }
 import ./fitting/start
 import ./geometry/exact { Seed }
@@ -69,6 +70,22 @@ pub fn divide(boundary: Boundary, sites: [Site]) -> List<Cell> fails SiteError {
     if not site.weight.is_finite() { fail :bad_weight(i) }
   }
 
+  cells_around(boundary, sites)
+}
+
+// Moves each site to its cell's center and divides the boundary again, `rounds` times over. The
+// weights don't change, and a site whose cell is empty stays where it is.
+pub fn relax(boundary: Boundary, sites: [Site], rounds: Size) -> List<Cell> fails SiteError {
+  var cells = divide(boundary, sites)
+  for _ in 0..rounds {
+    moved = cells.map(cell => Site { ..cell.site, position: cell.center() else cell.site.position })
+    cells = cells_around(boundary, moved)
+  }
+
+  cells
+}
+
+fn cells_around(boundary: Boundary, sites: [Site]) -> List<Cell> {
   seeds = sites.map(site => Seed { position: site.position, weight: site.weight })
   found = diagram.without_slivers(boundary, seeds)
   neighbors = found.neighbors()
@@ -86,8 +103,10 @@ pub type Tolerance = F64 where 0.0 <= it < F64.infinity()
 pub data FitOptions {
   // How far an area may be from its target, as a fraction of that target.
   tolerance: Tolerance = 1e-6,
-  // How many times the weights may be adjusted.
+  // How many times the weights may be adjusted, for each position of the sites.
   max_steps: Size = 1000,
+  // How many times each site is moved to its cell's center, which makes the cells rounder.
+  centering_rounds: Size = 0,
 }
 
 // Each list has an item for each target, in the same order.
@@ -96,7 +115,7 @@ pub data Layout {
   target_areas: List<F64>,
   // Each is a cell's area minus its target area.
   area_errors: List<F64>,
-  // How many times the weights were adjusted.
+  // How many times the weights were adjusted, in all.
   steps: Size,
 }
 
@@ -124,14 +143,19 @@ pub fn fit(boundary: Boundary, targets: [Target], options: FitOptions = FitOptio
   fractions = fractions_of_total(targets.map(target => target.share))
   goal = Goal { boundary, targets: members.map(i => fractions[i]), tolerance: options.tolerance }
   var trial = start.cold(goal, members.map(i => targets[i].position))
-  steps = newton.tune(edit trial, goal, options.max_steps)
+  var steps = 0
+  for _ in 0..options.centering_rounds {
+    steps += centering.round(edit trial, goal, options.max_steps)
+  }
 
-  cells = divide(boundary, tuned_sites(boundary, targets, members, trial.seeds))
+  last_steps = newton.tune(edit trial, goal, options.max_steps)
+
+  cells = cells_around(boundary, tuned_sites(boundary, targets, members, trial.seeds))
   target_areas = fractions.map(fraction => fraction * boundary.area)
   area_errors = List.filled_by(cells.size, i => cells[i].area() - target_areas[i])
-  layout = Layout { cells, target_areas, area_errors, steps }
+  layout = Layout { cells, target_areas, area_errors, steps: steps + last_steps }
   if layout.is_within(options.tolerance) { return :fitted(layout) }
-  if steps < options.max_steps { :stalled(layout) } else { :out_of_steps(layout) }
+  if last_steps < options.max_steps { :stalled(layout) } else { :out_of_steps(layout) }
 }
 
 fn Layout.is_within(self, tolerance: F64) -> Bool {

@@ -54,11 +54,17 @@ fn Trial.worst_error(self, goal: Goal) -> F64 {
 pub fn tune(edit trial: Trial, goal: Goal, max_steps: Size) -> Size {
   if not trial.has_every_cell() or trial.worst_error(goal) <= goal.tolerance { return 0 }
 
-  // Tiny cells are easily emptied, which keeps steps short. So they're held larger until the cells
-  // are about where they belong.
-  even = 1.0 / F64(goal.targets.size)
-  targets = goal.targets.map(target => (1.0 - padding) * target + padding * even)
-  steps = approach(edit trial, Goal { boundary: goal.boundary, targets, tolerance: 0.5 }, max_steps)
+  var steps = 0
+
+  // Tiny cells are easily emptied, which keeps steps short. So while much of the area is still
+  // misplaced, they're held larger.
+  misplaced = math.sum_of_pairs(trial.areas, goal.targets, (area, target) => (area - target).abs())
+  if misplaced > padding {
+    even = 1.0 / F64(goal.targets.size)
+    targets = goal.targets.map(target => (1.0 - padding) * target + padding * even)
+    steps = approach(edit trial, Goal { ..goal, targets, tolerance: 0.5 }, max_steps)
+  }
+
   steps + approach(edit trial, goal, max_steps - steps)
 }
 

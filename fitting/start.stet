@@ -5,12 +5,22 @@ import ../geometry/exact { Point, Seed }
 import ../geometry/polygons
 import ./newton { Goal, Trial }
 
-// Returns a trial in which every cell has some area, unless rounding prevents it. The positions
-// have to be different.
+// Returns a trial in which every cell has some area, unless rounding prevents it.
 pub fn cold(goal: Goal, positions: [Point]) -> Trial {
   plain = Trial(goal.boundary, positions.map(position => Seed { position, weight: 0.0 }))
-  if positions.size == 1 { return plain }
+  if positions.all(position => position == positions[0]) { return plain }
   better(goal, plain, Trial(goal.boundary, spread_out(goal.boundary, positions)))
+}
+
+// The same, for seeds that have just moved to their cells' centers. Their old weights are nearly
+// right, but may squeeze out a small cell, so they're scaled down until none is lost.
+pub fn warm(goal: Goal, seeds: [Seed]) -> Trial {
+  for scale in [1.0, 0.9, 0.5] {
+    trial = Trial(goal.boundary, seeds.map(seed => Seed { ..seed, weight: seed.weight * scale }))
+    if trial.has_every_cell() { return trial }
+  }
+
+  cold(goal, seeds.map(seed => seed.position))
 }
 
 fn better(goal: Goal, take a: Trial, take b: Trial) -> Trial {

@@ -1,0 +1,22 @@
+// Moves sites to the centers of their cells, while the cells keep their target areas.
+
+import ../geometry/exact { Seed }
+import ../geometry/polygons
+import ./newton { Goal, Trial }
+import ./start
+
+// The sites are about to move again, so closer areas than this would be wasted work.
+const rough_tolerance = 0.01
+
+// Tunes the weights roughly, and then moves each site to its cell's center. The areas need tuning
+// again afterward. Returns the number of steps that the tuning took.
+pub fn round(edit trial: Trial, goal: Goal, max_steps: Size) -> Size {
+  steps = newton.tune(edit trial, Goal { ..goal, tolerance: rough_tolerance }, max_steps)
+  moved = List.filled_by(trial.seeds.size, i => {
+    seed = trial.seeds[i]
+    Seed { ..seed, position: polygons.center(trial.diagram.polygons[i]) else seed.position }
+  })
+
+  trial = start.warm(goal, moved)
+  steps
+}
