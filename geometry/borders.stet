@@ -59,22 +59,47 @@ pub fn Border.clip(self, outline: [Point], edit kept: List<Point>) {
 pub fn Border.shared_length(self, a: [Point], b: [Point], resolution: F64) -> F64? {
   // A corner may have been merged with a nearby one, and so be a little off the line.
   slack = 4.0 * resolution
-  (a_start, a_end) = @stretch(a, slack)
-  (b_start, b_end) = @stretch(b, slack)
-  length = (min(a_end, b_end) - max(a_start, b_start)) / @normal.length()
+  (first, second) = (@touch(a, slack), @touch(b, slack))
+
+  // A shared border ends at a corner of one polygon or the other. It may not be a corner of both,
+  // since rounding can erase one that's almost flat.
+  var shared = Span {}
+  for end in [first.corners.start, first.corners.end, second.corners.start, second.corners.end] {
+    if first.sides.has(end) and second.sides.has(end) { shared.add(end) }
+  }
+
+  length = (shared.end - shared.start) / @normal.length()
   if length > slack { length } else { none }
 }
 
-// Returns the positions along the border of the first and last corners that are on it.
-fn Border.stretch(self, corners: [Point], slack: F64) -> (F64, F64) {
-  var start = F64.infinity(), end = -F64.infinity()
-  for corner in corners {
-    if @excess(corner).abs() <= slack {
-      along = @normal.cross(corner)
-      start = min(start, along)
-      end = max(end, along)
+// A range of positions along a border. It starts out empty.
+type Span { start: F64 = F64.infinity(), end: F64 = -F64.infinity() }
+
+fn Span.has(self, position: F64) -> Bool { @start <= position <= @end }
+
+fn Span.add(edit self, position: F64) {
+  @start = min(@start, position)
+  @end = max(@end, position)
+}
+
+// Where a polygon's corners are on a border, and the wider range where any of its outline is.
+type Touch { corners: Span = Span {}, sides: Span = Span {} }
+
+fn Border.touch(self, polygon: [Point], slack: F64) -> Touch {
+  var touch = Touch {}
+  for i, corner in polygon {
+    gap = @excess(corner).abs()
+    if gap > slack { continue }
+
+    touch.corners.add(@normal.cross(corner))
+    touch.sides.add(@normal.cross(corner))
+    for next in [polygon[(i + 1) % polygon.size], polygon[(i + polygon.size - 1) % polygon.size]] {
+      next_gap = @excess(next).abs()
+      if next_gap > slack {
+        touch.sides.add(@normal.cross(corner.mix(next, (slack - gap) / (next_gap - gap))))
+      }
     }
   }
 
-  (start, end)
+  touch
 }

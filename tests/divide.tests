@@ -117,3 +117,14 @@ test "sites on a circle obey the rules" {
   sites = ring(60, point(2.0, 2.0), 1.0).map(position => site(position.x, position.y))
   expect_power_diagram(boundary, divide(boundary, sites))
 }
+
+test "a short border is found, though it leaves no corner on the larger cell" {
+  sites = [
+    site(2.0000000000000004, 1.0),
+    site(1.0, 0.0, 3.0),
+    site(2.0, 0.9999999999777145),
+    site(3.0, 3.0000000000000004, 3.9999999999999543),
+  ]
+
+  expect divide(Shape.disk.boundary(), sites)[0].neighbors == [1, 2, 3]
+}

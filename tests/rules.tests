@@ -1,7 +1,7 @@
 // Slow, plain checks of the spec's rules. They only use what a caller can see.
 
-import cells { Boundary, Cell, Fit, FitOptions, Point, Target }
-import math { tau }
+import cells { Boundary, Cell, Fit, FitOptions, Point, Site, Target }
+import math { exact_dot, tau }
 import random { Rng }
 
 pub fn point(x: F64, y: F64) -> Point { Point { x, y } }
@@ -43,6 +43,35 @@ fn holds(corners: [Point], inner: Point, slack: F64) -> Bool {
   true
 }
 
+// Returns a's power at a point minus b's. It's summed exactly, since the terms may nearly cancel.
+fn power_difference(at: Point, a: Site, b: Site) -> F64 {
+  (p, q) = (a.position, b.position)
+  exact_dot(
+    [p.x, p.y, -2.0 * at.x, -2.0 * at.y, -1.0, -q.x, -q.y, 2.0 * at.x, 2.0 * at.y, 1.0],
+    [p.x, p.y, p.x, p.y, a.weight, q.x, q.y, q.x, q.y, b.weight],
+  )
+}
+
+// Returns the part of the cell where the rival has less power than the cell's own site.
+fn part_lost(cell: Cell, rival: Site) -> List<Point> {
+  losses = cell.corners.map(corner => power_difference(corner, cell.site, rival))
+  var part = List<Point>()
+  for i, corner in cell.corners {
+    next = (i + 1) % losses.size
+    if losses[i] > 0.0 { part.push(corner) }
+    if (losses[i] > 0.0) != (losses[next] > 0.0) {
+      part.push(corner.mix(cell.corners[next], losses[i] / (losses[i] - losses[next])))
+    }
+  }
+
+  part
+}
+
+fn is_thin(corners: [Point], slack: F64) -> Bool {
+  area = shoelace_area(corners)
+  corners.is_empty() or corners.any(corner => area <= slack * (corner - corners[0]).length())
+}
+
 // Each cell is convex, inside the boundary, and inside the region that its site wins. Those regions
 // don't overlap, so if the areas also add up, there are no gaps.
 pub fn expect_power_diagram(boundary: Boundary, found: [Cell]) {
@@ -54,15 +83,9 @@ pub fn expect_power_diagram(boundary: Boundary, found: [Cell]) {
     total += cell.area()
     for corner in cell.corners {
       expect holds(boundary.corners, corner, slack) and holds(cell.corners, corner, slack)
-      for rival in found {
-        (own, other) = (cell.site.position, rival.site.position)
-
-        // This is the difference of the two powers, factored so that it rounds less.
-        loss = (other - own).dot((corner - own) + (corner - other))
-          + (rival.site.weight - cell.site.weight)
-        expect loss <= 2.0 * slack * (other.x - own.x).hypot(other.y - own.y)
-      }
     }
+
+    for rival in found { expect is_thin(part_lost(cell, rival.site), slack) }
   }
 
   expect total.is_near(boundary.area, slack * boundary.area.sqrt() * F64(found.size))
@@ -79,22 +102,32 @@ fn expect_neighbors(found: [Cell], slack: F64) {
       if j >= i { continue }
 
       shared = touching(cell, other, slack) + touching(other, cell, slack)
+
+      // The cells on each side of a very thin one seem to touch, though it's between them.
+      is_parted =
+        cell.neighbors.any(k => other.neighbors.has(k) and is_thin(found[k].corners, slack))
       if cell.neighbors.has(j) {
         expect shared.any(a => shared.any(b => (a - b).length() > slack / 10.0))
-      } else if not cell.neighbors.any(k => other.neighbors.has(k) and is_thin(found[k], slack)) {
+      } else if not is_parted {
         expect shared.all(a => shared.all(b => (a - b).length() < 1e4 * slack))
       }
     }
   }
 }
 
-// Cells on each side of such a cell seem to touch, though it's between them.
-fn is_thin(cell: Cell, slack: F64) -> Bool {
-  cell.corners.any(corner => cell.area() <= slack * (corner - cell.corners[0]).length())
+fn touching(cell: Cell, other: Cell, slack: F64) -> List<Point> {
+  cell.corners.filter(corner => distance_to_outline(corner, other.corners) <= slack)
 }
 
-fn touching(cell: Cell, other: Cell, slack: F64) -> List<Point> {
-  cell.corners.filter(corner => not other.is_empty() and holds(other.corners, corner, slack))
+fn distance_to_outline(at: Point, corners: [Point]) -> F64 {
+  var least = F64.infinity()
+  for i, corner in corners {
+    side = corners[(i + 1) % corners.size] - corner
+    along = ((at - corner).dot(side) / side.length_squared()).clamp(0.0, 1.0)
+    least = min(least, (at - corner - side * along).length())
+  }
+
+  least
 }
 
 // Returns up to 30 targets in and around the shapes. Their shares differ up to a thousandfold, and

@@ -1,0 +1,61 @@
+// Numbers of any size, and sites that only rounding tells apart.
+
+import cells { Boundary, FitOptions, Point, Site, Target, divide, fit }
+import random { Rng }
+import ./rules { Shape, expect_power_diagram, point, shoelace_area }
+
+// Returns a number that's on, or very near, a small whole number, or else one of any size.
+fn awkward_number(edit rng: Rng) -> F64 {
+  nudge = rng.float() - 0.5
+  match rng.below(8) {
+    0 => nudge * 10.0.powi(rng.between(-320, 99))
+    1 => nudge * 10.0.powi(rng.below(20))
+    2 | 3 => F64(rng.below(5))
+    else => F64(rng.below(5)) + nudge * 10.0.powi(-rng.between(10, 16))
+  }
+}
+
+fn awkward_point(edit rng: Rng) -> Point {
+  point(awkward_number(edit rng), awkward_number(edit rng))
+}
+
+test "awkward sites obey the rules" (shape: Shape, seed: u32) {
+  var rng = random.new(seed)
+  sites = List.filled_by(1 + rng.below(25), i => {
+    weight = if rng.chance(0.7) { 0.0 } else { awkward_number(edit rng) }
+    Site { label: "{i}", position: awkward_point(edit rng), weight }
+  })
+
+  expect_power_diagram(shape.boundary(), divide(shape.boundary(), sites))
+}
+
+test "awkward targets are fitted, or the fit says that they weren't" (shape: Shape, seed: u32) {
+  var rng = random.new(seed)
+  positions = List.filled_by(1 + rng.below(8), _ => awkward_point(edit rng))
+  var targets = List<Target>()
+  for i, position in positions {
+    share = if i == 0 { 1.0 } else { awkward_number(edit rng).abs() }
+    if not positions[..i].has(position) { targets.push(Target { label: "{i}", position, share }) }
+  }
+
+  options = FitOptions { max_steps: 40, centering_rounds: rng.below(2) }
+  outcome = fit(shape.boundary(), targets, options)
+  layout = outcome.layout()
+  expect_power_diagram(shape.boundary(), layout.cells)
+
+  misses = List.filled_by(targets.size, i => {
+    (shoelace_area(layout.cells[i].corners) - layout.target_areas[i]).abs()
+      > 1e-6 * layout.target_areas[i]
+  })
+
+  expect (outcome is :fitted(_)) == not misses.has(true)
+}
+
+test "any cell can be the boundary of another division" (shape: Shape, seed: u32) {
+  var rng = random.new(seed)
+  sites =
+    List.filled_by(1 + rng.below(25), i => Site { label: "{i}", position: awkward_point(edit rng) })
+  for cell in divide(shape.boundary(), sites) {
+    if not cell.is_empty() { expect Boundary(cell.corners).corners == cell.corners }
+  }
+}
