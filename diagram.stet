@@ -7,6 +7,9 @@ import ./geometry/ordering
 import ./geometry/polygons
 import ./geometry/triangulation { Triangulation }
 
+// Above this, it's faster to cut a cell from the boundary's box and then see whether it's inside.
+const many_corners = 32
+
 // There's a polygon for each seed, in the same order, and one contact for each pair of neighbors.
 pub data Diagram { polygons: List<List<Point>>, contacts: List<Contact> }
 
@@ -18,21 +21,14 @@ pub fn Diagram.new(boundary: Boundary, seeds: [Seed]) -> Diagram {
   mesh = Triangulation(seeds, boundary.corners)
   rivals = mesh.rivals()
   var cells = List<List<Point>>(), contacts = List<Contact>()
-  var borders = List<Border>(), outline = List<Point>(), clipped = List<Point>()
+  var borders = List<Border>(), cutter = Cutter(boundary)
   for a, seed in seeds {
     borders.clear()
     for b in rivals[a] {
       borders.push(Border.between(seed, mesh.seeds[b], boundary.resolution))
     }
 
-    outline.clear()
-    if not borders.is_empty() { outline.extend(boundary.corners) }
-    for border in borders {
-      border.clip(outline, edit clipped)
-      swap(edit outline, edit clipped)
-    }
-
-    cells.push(polygons.tidy(outline, boundary.resolution))
+    cells.push(cutter.cell(boundary, borders))
     for k, b in rivals[a] {
       if b > a { continue }
       length = borders[k].shared_length(cells[a], cells[b], boundary.resolution) else continue
@@ -41,6 +37,39 @@ pub fn Diagram.new(boundary: Boundary, seeds: [Seed]) -> Diagram {
   }
 
   Diagram { polygons: cells, contacts }
+}
+
+// Cuts cells out of a boundary, and reuses its memory from one to the next.
+type Cutter { box: [Point; 4], outline: List<Point> = [], spare: List<Point> = [] }
+
+fn Cutter.new(boundary: Boundary) -> Cutter {
+  (low, high) = polygons.bounds(boundary.corners)
+  Cutter { box: [low, Point { x: high.x, y: low.y }, high, Point { x: low.x, y: high.y }] }
+}
+
+// A seed with no borders has been hidden by the others, and its cell is empty.
+fn Cutter.cell(edit self, boundary: Boundary, borders: [Border]) -> List<Point> {
+  if borders.is_empty() { return [] }
+
+  // Most cells don't reach the boundary, so they needn't pay for all of its corners.
+  if boundary.corners.size > many_corners {
+    @cut(@box, borders)
+    if @outline.all(point => polygons.holds(boundary.corners, point)) {
+      return polygons.tidy(@outline, boundary.resolution)
+    }
+  }
+
+  @cut(boundary.corners, borders)
+  polygons.tidy(@outline, boundary.resolution)
+}
+
+fn Cutter.cut(edit self, start: [Point], borders: [Border]) {
+  @outline.clear()
+  @outline.extend(start)
+  for border in borders {
+    border.clip(@outline, edit @spare)
+    swap(edit @outline, edit @spare)
+  }
 }
 
 // Returns the indexes of each cell's neighbors, in rising order.

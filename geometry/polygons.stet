@@ -41,6 +41,19 @@ pub fn bounds(points: [Point]) -> (Point, Point) {
   (low, high)
 }
 
+// Whether the point is inside the polygon or on its outline. The polygon has to turn left at every
+// corner.
+pub fn holds(corners: [Point], point: Point) -> Bool {
+  require corners.size >= 3
+
+  // Find the triangle that faces the point, in a fan from the first corner.
+  last = corners.size - 1
+  at = 1 + corners[2..last].partition_point(corner => turn(corners[0], corner, point) > 0)
+  turn(corners[0], corners[at], point) >= 0
+    and turn(corners[at], corners[at + 1], point) >= 0
+    and turn(corners[at + 1], corners[0], point) >= 0
+}
+
 // Whether the polygon is empty, or no wider on average than the resolution.
 pub fn is_sliver(corners: [Point], resolution: F64) -> Bool {
   if corners.size < 3 { return true }

@@ -25,3 +25,14 @@ test "the center is that of the area, and not of the corners" {
   expect center(house) == vec2(3.0, 3.25)
   expect center([]) is none
 }
+
+test "a polygon holds the points that are left of all its sides" (pairs: List<(u8, u8)>) {
+  corners = hull(pairs.map(((x, y)) => vec2(F64(x % 7), F64(y % 7))))
+  if corners.is_empty() { return }
+  for n in 0..81 {
+    point = vec2(F64(n % 9 - 1), F64(n / 9 - 1))
+    sides =
+      List.filled_by(corners.size, i => turn(corners[i], corners[(i + 1) % corners.size], point))
+    expect holds(corners, point) == not sides.has(-1)
+  }
+}
