@@ -64,6 +64,11 @@ pub fn Cell.center(self) -> Point? { polygons.center(@corners) }
 // Returns a cell for each site, in the same order. Of several sites at one position, the heaviest
 // gets the cell, or the first of those that tie.
 pub fn divide(boundary: Boundary, sites: [Site]) -> List<Cell> fails SiteError {
+  claim succeeds == (sites.size > 0 and every site in sites { is_usable(site) })
+  claim if succeeds {
+    is_cell_per_site(result, sites) and has_mutual_neighbors(result)
+  }
+
   if sites.is_empty() { fail :no_sites }
   for i, site in sites {
     if not boundaries.is_in_range(site.position) { fail :bad_position(i) }
@@ -76,8 +81,15 @@ pub fn divide(boundary: Boundary, sites: [Site]) -> List<Cell> fails SiteError {
 // Moves each site to its cell's center and divides the boundary again, `rounds` times over. The
 // weights don't change, and a site whose cell is empty stays where it is.
 pub fn relax(boundary: Boundary, sites: [Site], rounds: Size) -> List<Cell> fails SiteError {
+  claim succeeds == (sites.size > 0 and every site in sites { is_usable(site) })
+  claim if succeeds {
+    is_cell_per_moved_site(result, sites) and has_mutual_neighbors(result)
+  }
+
   var cells = divide(boundary, sites)
   for _ in 0..rounds {
+    invariant is_cell_per_moved_site(cells, sites) and has_mutual_neighbors(cells)
+
     moved = cells.map(cell => Site { ..cell.site, position: cell.center() else cell.site.position })
     cells = cells_around(boundary, moved)
   }
@@ -86,6 +98,8 @@ pub fn relax(boundary: Boundary, sites: [Site], rounds: Size) -> List<Cell> fail
 }
 
 fn cells_around(boundary: Boundary, sites: [Site]) -> List<Cell> {
+  claim is_cell_per_site(result, sites) and has_mutual_neighbors(result)
+
   seeds = sites.map(site => Seed { position: site.position, weight: site.weight })
   found = diagram.without_slivers(boundary, seeds)
   neighbors = found.neighbors()
@@ -139,6 +153,13 @@ pub fn Fit.layout(self) -> read Layout {
 // that `divide` returns for the sites in the result.
 pub fn fit(boundary: Boundary, targets: [Target], options: FitOptions = FitOptions {}) -> Fit
     fails SiteError {
+  claim if succeeds { is_cell_per_target(result.layout().cells, targets) }
+  claim if succeeds { has_mutual_neighbors(result.layout().cells) }
+  claim if succeeds { reports_true_errors(result.layout()) }
+  claim if succeeds {
+    (result is :fitted(_)) == meets_targets(result.layout(), options.tolerance)
+  }
+
   members = sharers(targets)
   fractions = fractions_of_total(targets.map(target => target.share))
   goal = Goal { boundary, targets: members.map(i => fractions[i]), tolerance: options.tolerance }
@@ -219,4 +240,44 @@ fn losing_weight(boundary: Boundary, seed: Seed) -> F64 {
   }
 
   -2.0 * (farthest + seed.weight.abs())
+}
+
+// The claims above are written in these terms.
+
+spec fn is_usable(site: Site) -> Bool {
+  site.position.x.abs() <= 1e100 and site.position.y.abs() <= 1e100 and site.weight.is_finite()
+}
+
+spec fn is_cell_per_site(cells: [Cell], sites: [Site]) -> Bool {
+  cells.size == sites.size and every i, cell in cells { identical(cell.site, sites[i]) }
+}
+
+spec fn is_cell_per_moved_site(cells: [Cell], sites: [Site]) -> Bool {
+  cells.size == sites.size and every i, cell in cells {
+    cell.site.label == sites[i].label and identical(cell.site.weight, sites[i].weight)
+  }
+}
+
+spec fn is_cell_per_target(cells: [Cell], targets: [Target]) -> Bool {
+  cells.size == targets.size and every i, cell in cells { cell.site.label == targets[i].label }
+}
+
+spec fn has_mutual_neighbors(cells: [Cell]) -> Bool {
+  every a, cell in cells {
+    every b in cell.neighbors { b < cells.size and cells[b].neighbors.has(a) }
+  }
+}
+
+spec fn reports_true_errors(layout: Layout) -> Bool {
+  layout.target_areas.size == layout.cells.size
+    and layout.area_errors.size == layout.cells.size
+    and every i, cell in layout.cells {
+      identical(layout.area_errors[i], cell.area() - layout.target_areas[i])
+    }
+}
+
+spec fn meets_targets(layout: Layout, tolerance: F64) -> Bool {
+  layout.target_areas.size == layout.cells.size and every i, cell in layout.cells {
+    (cell.area() - layout.target_areas[i]).abs() <= tolerance * layout.target_areas[i]
+  }
 }

@@ -74,14 +74,24 @@ fn Cutter.cut(edit self, start: [Point], borders: [Border]) {
 
 // Returns the indexes of each cell's neighbors, in rising order.
 pub fn Diagram.neighbors(self) -> List<List<Size>> {
+  claim result.size == @polygons.size and are_mutual(result)
+
   var lists = List.filled(@polygons.size, List<Size>())
   for contact in @contacts {
+    invariant lists.size == @polygons.size and are_mutual(lists)
+
     lists[contact.a].push(contact.b)
     lists[contact.b].push(contact.a)
   }
 
   for edit list in lists { list.sort() }
   lists
+}
+
+pub spec fn are_mutual(lists: [List<Size>]) -> Bool {
+  every a, list in lists {
+    every b in list { b < lists.size and lists[b].has(a) }
+  }
 }
 
 // Returns the diagram of any seeds. A cell that's too thin to tell from rounding is left empty, and
