@@ -139,7 +139,7 @@ pub type Fit =
   | fitted(Layout)
   // More steps may help.
   | out_of_steps(Layout)
-  // Floats are too coarse to get any closer.
+  // No step helps, as when floats are too coarse to get any closer.
   | stalled(Layout)
 
 // Returns the layout, however close it came.
@@ -153,6 +153,7 @@ pub fn Fit.layout(self) -> read Layout {
 // that `divide` returns for the sites in the result.
 pub fn fit(boundary: Boundary, targets: [Target], options: FitOptions = FitOptions {}) -> Fit
     fails SiteError {
+  claim succeeds == are_usable(targets)
   claim if succeeds { is_cell_per_target(result.layout().cells, targets) }
   claim if succeeds { has_mutual_neighbors(result.layout().cells) }
   claim if succeeds { reports_true_errors(result.layout()) }
@@ -206,22 +207,38 @@ fn tuned_sites(
 
 // Checks the targets, and returns the indexes of those that have a share, in `along_curve` order.
 fn sharers(targets: [Target]) -> List<Size> fails SiteError {
+  claim succeeds == are_usable(targets)
+
   if targets.is_empty() { fail :no_sites }
   var members = List<Size>(), owners = Map<(u64, u64), Size>()
   for i, target in targets {
+    invariant every j in 0..i {
+      if targets[j].share > 0.0 { owners.get(position_key(targets[j].position)) == j }
+    }
+
+    invariant every key, j in owners {
+      j < i and targets[j].share > 0.0 and position_key(targets[j].position) == key
+    }
+
     if not boundaries.is_in_range(target.position) { fail :bad_position(i) }
     if not (0.0 <= target.share < F64.infinity()) { fail :bad_share(i) }
     if target.share == 0.0 { continue }
 
-    // Adding 0 turns -0 into 0.
-    owner =
-      owners.get_or_insert(((target.position.x + 0.0).bits(), (target.position.y + 0.0).bits()), i)
+    owner = owners.get_or_insert(position_key(target.position), i)
     if owner != i { fail :same_position(owner, i) }
     members.push(i)
   }
 
   if members.is_empty() { fail :no_shares }
   ordering.along_curve(members.map(i => targets[i].position)).map(at => members[at])
+}
+
+// Equal positions have equal keys, though 0 and -0 have different bits.
+fn position_key(position: Point) -> (u64, u64) {
+  (
+    if position.x == 0.0 { 0 } else { position.x.bits() },
+    if position.y == 0.0 { 0 } else { position.y.bits() },
+  )
 }
 
 fn fractions_of_total(shares: [F64]) -> List<F64> {
@@ -246,6 +263,18 @@ fn losing_weight(boundary: Boundary, seed: Seed) -> F64 {
 
 spec fn is_usable(site: Site) -> Bool {
   site.position.x.abs() <= 1e100 and site.position.y.abs() <= 1e100 and site.weight.is_finite()
+}
+
+spec fn are_usable(targets: [Target]) -> Bool {
+  (any target in targets { target.share > 0.0 }) and every i, target in targets {
+    target.position.x.abs() <= 1e100
+      and target.position.y.abs() <= 1e100
+      and target.share >= 0.0
+      and target.share.is_finite()
+      and every other in targets[..i] {
+        other.share == 0.0 or target.share == 0.0 or other.position != target.position
+      }
+  }
 }
 
 spec fn is_cell_per_site(cells: [Cell], sites: [Site]) -> Bool {
