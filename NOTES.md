@@ -12,3 +12,16 @@
 4. Every site gets exactly one result, even if its cell is empty.
 5. If my cell lists yours as a neighbor, yours lists mine.
 6. I'm told that a fit succeeded only when every area is within the tolerance of its target.
+
+## Other rules that a user would notice
+- Labels are only carried along, so they may repeat. Neighbors are listed by index, in rising order.
+- If `divide` or `relax` is given several sites at one position, the heaviest gets the cell, or the first of those that tie.
+- A cell that's no wider on average than the boundary's resolution is empty, and the cells around it close the gap. The largest cell always stays.
+- A shared border shorter than four times the resolution counts as a point.
+- A boundary drops repeated corners, corners along a side, and dents within the resolution. It's refused if it's no wider than the resolution, or if its area is under 1e-200.
+- A share of 0 gets an empty cell, and a weight low enough to keep it empty. That site may be on top of another.
+- A site whose cell is empty doesn't move when sites are centered.
+- Centering runs for exactly the number of rounds asked for. The weights are tuned after the last move, so sites end near their centers and not exactly on them.
+- Passing a fit's sites to `divide` gives exactly the fit's cells. Only the differences between weights mean anything.
+- A tolerance that's negative or isn't finite is the caller's mistake, and panics. `Tolerance.of(x)` tests one first.
+- The same input always gives the same result.
