@@ -32,3 +32,6 @@ test "a boundary needs an area" {
 test "a corner that's out of range is named" {
   expect Boundary.rectangle(1.0, each(F64.nan(), F64.infinity(), -2e100)) fails :bad_corner(2)
 }
+
+expect "{BoundaryError.bad_corner(2)}"
+  == "corner 2 of the boundary has a coordinate outside -1e100 to 1e100"

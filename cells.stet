@@ -243,7 +243,7 @@ fn position_key(position: Point) -> (u64, u64) {
 
 fn fractions_of_total(shares: [F64]) -> List<F64> {
   // The plain total could overflow.
-  largest = shares.max() else return []
+  largest = shares.max() else panic("the targets have been checked")
   scaled = shares.map(share => share / largest)
   total = math.exact_sum(scaled)
   scaled.map(share => share / total)

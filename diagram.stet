@@ -16,7 +16,8 @@ pub data Diagram { polygons: List<List<Point>>, contacts: List<Contact> }
 // The cells of the seeds at indexes a and b share a border of this length.
 pub data Contact { a: Size, b: Size, length: F64 }
 
-// No two seeds may be at the same position. It's fastest if they're in `along_curve` order.
+// It's fastest if the seeds are in `along_curve` order. Of the heaviest seeds at one position, any
+// one may get the cell.
 pub fn Diagram.new(boundary: Boundary, seeds: [Seed]) -> Diagram {
   mesh = Triangulation(seeds, boundary.corners)
   rivals = mesh.rivals()

@@ -25,7 +25,7 @@ pub type Triangulation {
   triangle_from: List<Size>,
 }
 
-// No two seeds may be at the same position. It's fastest if they're in `along_curve` order.
+// It's fastest if the seeds are in `along_curve` order. Only one at each position is kept.
 pub fn Triangulation.new(seeds: [Seed], region: [Point]) -> Triangulation {
   count = seeds.size
   var mesh = Triangulation {

@@ -1,6 +1,9 @@
 test "no seed beats a triangle, and the triangles fit together" (picks: List<(u8, u8, u8)>) {
-  weights = Map.of(picks, ((x, y, weight)) => ((x % 6, y % 6), F64(weight % 5)))
-  seeds = weights.map(((x, y), weight) => Seed { position: vec2(F64(x), F64(y)), weight })
+  seeds = picks.map(((x, y, weight)) => Seed {
+    position: vec2(F64(x % 6), F64(y % 6)),
+    weight: F64(weight % 5),
+  })
+
   mesh = Triangulation(seeds, [vec2(0.0, 0.0), vec2(5.0, 5.0)])
   for at, triangle in mesh.triangles {
     if not triangle.is_live { continue }

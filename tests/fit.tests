@@ -1,4 +1,4 @@
-import cells { Boundary, FitOptions, Target, divide, fit }
+import cells { Boundary, FitOptions, SiteError, Target, divide, fit }
 import random
 import ./rules { Shape, expect_fitted, expect_power_diagram, point, ring, scattered }
 
@@ -112,3 +112,6 @@ test "bad targets are named" {
   ]) fails :bad_share(1)
   expect fit(square(), [good, target(1.0, 1.0), target(-0.0, 1.0)]) fails :same_position(0, 2)
 }
+
+expect "{SiteError.same_position(0, 2)}"
+  == "sites 0 and 2 are at the same position, so only one can have a cell"
