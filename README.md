@@ -47,7 +47,7 @@ demo/main.stet draws a nested treemap, in which each cell is the boundary for th
 
 A `Cell` has its `site`, its `corners` (counterclockwise if y points up, and none if it's empty), the indexes of its `neighbors`, and `area()`, `center()` and `is_empty()`. Sites may be outside the boundary, and a site needn't be inside its own cell.
 
-`fit` returns `:fitted`, `:out_of_steps` or `:stalled` (no step helps, as when floats are too coarse). Each holds a `Layout` with the `cells`, their `target_areas`, the remaining `area_errors` and the number of `steps`. `.layout()` gets it from any of the three.
+`fit` returns `:fitted`, `:out_of_steps` or `:stalled` (no step helps, as when floats are too coarse). Each holds a `Layout` with the `cells`, their `target_areas`, the remaining `area_errors` and the number of `steps`. `.layout()` gets it from any of the three. Sites that almost coincide, or that are all on one line with very uneven shares, can stall a fit. Centering separates the first kind.
 
 | Option | Default | Meaning |
 |-|-|-|
@@ -59,7 +59,7 @@ Bad input fails with a `BoundaryError` or a `SiteError`. That's an outline that 
 
 "Up to rounding" means that any gap or overlap is no thicker than a few times `boundary.resolution`, which is 1e-14 of the boundary's largest coordinate.
 
-On one core, `divide` takes about 3 seconds for a million scattered sites. `fit` takes about 0.1 seconds for 3,000 and 2 seconds for 50,000, or up to ten times that if they're tightly clustered and their shares are very uneven.
+On one core, `divide` takes about 3 seconds for a million scattered sites. `fit` takes about 0.1 seconds for 3,000 and 2 seconds for 50,000, or up to ten times that if they're tightly clustered and their shares are very uneven. A cell's cost grows with the square of its number of sides, so one with 30,000 neighbors takes a second.
 
 ## What's proved
 These hold for every call that returns.
