@@ -1,9 +1,9 @@
 // Prints an SVG treemap of a household's monthly budget. Each category gets its share of a disk,
 // and its cell is then divided among its items.
 
-import cells { Boundary, Cell, FitOptions, Point, Target }
 import markup
 import math { tau }
+import ../cells { Boundary, Cell, FitOptions, Point, Target }
 
 data Category { name: Text, hue: Int, items: List<(Text, F64)> }
 

@@ -1,7 +1,7 @@
 // Fits more sites than the other tests can afford to, and checks what's cheap to check.
 
-import cells { Boundary, Point, Target }
 import random
+import ../cells { Boundary, Point, Target }
 
 const site_count = 20_000
 

@@ -1,5 +1,5 @@
-import cells { Boundary, Cell, FitOptions, Site, Target, divide, fit, relax }
 import random
+import ../cells { Boundary, Cell, FitOptions, Site, Target, divide, fit, relax }
 import ./rules { Shape, expect_fitted, expect_power_diagram, point, scattered }
 
 // The farthest that a site is from its cell's center.

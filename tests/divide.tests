@@ -1,5 +1,5 @@
-import cells { Boundary, Site, divide }
 import random
+import ../cells { Boundary, Site, divide }
 import ./rules { Shape, expect_power_diagram, point, ring }
 
 fn site(x: F64, y: F64, weight: F64 = 0.0) -> Site {

@@ -1,7 +1,7 @@
 // Numbers of any size, and sites that only rounding tells apart.
 
-import cells { Boundary, FitOptions, Point, Site, Target, divide, fit }
 import random { Rng }
+import ../cells { Boundary, FitOptions, Point, Site, Target, divide, fit }
 import ./rules { Shape, expect_power_diagram, point, shoelace_area }
 
 // Returns a number that's on, or very near, a small whole number, or else one of any size.

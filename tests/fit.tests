@@ -1,5 +1,5 @@
-import cells { Boundary, FitOptions, SiteError, Target, divide, fit }
 import random
+import ../cells { Boundary, FitOptions, SiteError, Target, divide, fit }
 import ./rules { Shape, expect_fitted, expect_power_diagram, point, ring, scattered }
 
 fn target(x: F64, y: F64, share: F64 = 1.0) -> Target {

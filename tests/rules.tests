@@ -1,8 +1,8 @@
 // Slow, plain checks of the spec's rules. They only use what a caller can see.
 
-import cells { Boundary, Cell, Fit, FitOptions, Point, Site, Target }
 import math { exact_dot, tau }
 import random { Rng }
+import ../cells { Boundary, Cell, Fit, FitOptions, Point, Site, Target }
 
 pub fn point(x: F64, y: F64) -> Point { Point { x, y } }
 
