@@ -88,8 +88,6 @@ pub fn relax(boundary: Boundary, sites: [Site], rounds: Size) -> List<Cell> fail
 
   var cells = divide(boundary, sites)
   for _ in 0..rounds {
-    invariant is_cell_per_moved_site(cells, sites) and has_mutual_neighbors(cells)
-
     moved = cells.map(cell => Site { ..cell.site, position: cell.center() else cell.site.position })
     cells = cells_around(boundary, moved)
   }

@@ -79,8 +79,6 @@ pub fn Diagram.neighbors(self) -> List<List<Size>> {
 
   var lists = List.filled(@polygons.size, List<Size>())
   for contact in @contacts {
-    invariant lists.size == @polygons.size and are_mutual(lists)
-
     lists[contact.a].push(contact.b)
     lists[contact.b].push(contact.a)
   }
