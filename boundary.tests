@@ -10,6 +10,11 @@ test "a boundary may start anywhere, run either way, and have needless corners" 
   expect boundary.area == 12.0
 }
 
+test "the resolution is 1e-14 of the largest coordinate, whatever its sign or axis" {
+  far = each(vec2(8.0, 1.0), vec2(-8.0, 1.0), vec2(1.0, 8.0), vec2(1.0, -8.0))
+  expect Boundary([vec2(0.0, 0.0), far, vec2(1.0, 1.0)]).resolution == 8e-14
+}
+
 test "a dent is forgiven only if rounding could have made it" {
   expect Boundary(path([(0.0, 0.0), (1.0, 1e-15), (2.0, 0.0), (0.0, 2.0)])).corners.size == 3
   expect Boundary(path([(0.0, 0.0), (1.0, 1e-9), (2.0, 0.0), (0.0, 2.0)])) fails :not_convex

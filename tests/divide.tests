@@ -42,6 +42,14 @@ test "a cell that's thinner than rounding is empty" {
   expect areas([site(1.0, 2.0), site(2.0, 2.0, -1.0 + 1e-14), site(3.0, 2.0)]) == [8.0, 0.0, 8.0]
 }
 
+// The square's resolution is 4e-14, and the middle cell is as wide as its site's weight is over -1.
+test "a cell is kept as soon as it's wider than the resolution" {
+  resolutions = each(0.5, 0.9, 1.1, 2.0, 10.0, 1000.0)
+  middle = site(2.0, 2.0, -1.0 + resolutions * 4e-14)
+  found = areas([site(1.0, 2.0), middle, site(3.0, 2.0)])
+  expect found[1].is_near(if resolutions < 1.0 { 0.0 } else { 4.0 * resolutions * 4e-14 }, 1e-14)
+}
+
 test "extreme numbers are handled" {
   expect areas([site(1.0, 1.0, F64.min_value()), site(2.0, 1.0, F64.max_value())]) == [0.0, 16.0]
   expect areas([site(0.0, 1.0), site(5e-324, 1.0)]) == [0.0, 16.0]
@@ -61,6 +69,24 @@ test "distant sites still meet at one point" {
 test "cells that only meet at a point aren't neighbors" {
   sites = [site(0.1, 0.3), site(0.7, 0.3), site(0.1, 2.9), site(0.7, 2.9)]
   expect neighbors(sites) == [[1, 2], [0, 3], [0, 3], [1, 2]]
+}
+
+// The first two cells share a border that's as long as their sites' weight.
+test "a border counts as soon as it's longer than four times the resolution" {
+  resolutions = each(0.5, 3.5, 4.5, 10.0, 100.0, 1e4, 1e8)
+  weight = resolutions * 4e-14
+  across = each(point(1.0, 0.0), point(0.0, 1.0), point(0.6, 0.8), point(1.0, -1.0) / 2.0.sqrt())
+  along = across.perpendicular()
+  sites = [(across, weight), (-across, weight), (along, 0.0), (-along, 0.0)].map(
+    ((offset, heft)) => site(2.0 + offset.x, 2.0 + offset.y, heft)
+  )
+
+  expect neighbors(sites)
+    == if resolutions < 4.0 {
+      [[2, 3], [2, 3], [0, 1], [0, 1]]
+    } else {
+      [[1, 2, 3], [0, 2, 3], [0, 1], [0, 1]]
+    }
 }
 
 test "cells whose border is outside the boundary aren't neighbors" {

@@ -25,6 +25,11 @@ pub fn Shape.boundary(self) -> Boundary {
   }
 }
 
+// This is README.md's figure. Reading `boundary.resolution` would let the checks loosen with it.
+pub fn promised_resolution(corners: [Point]) -> F64 {
+  1e-14 * (corners.flat_map(corner => [corner.x.abs(), corner.y.abs()]).max() else 0.0)
+}
+
 pub fn shoelace_area(corners: [Point]) -> F64 {
   var twice = 0.0
   for i, corner in corners {
@@ -32,6 +37,10 @@ pub fn shoelace_area(corners: [Point]) -> F64 {
   }
 
   twice / 2.0
+}
+
+pub fn diameter(corners: [Point]) -> F64 {
+  corners.flat_map(a => corners.map(b => (a - b).length())).max() else 0.0
 }
 
 fn holds(corners: [Point], inner: Point, slack: F64) -> Bool {
@@ -75,7 +84,8 @@ fn is_thin(corners: [Point], slack: F64) -> Bool {
 // Each cell is convex, inside the boundary, and inside the region that its site wins. Those regions
 // don't overlap, so if the areas also add up, there are no gaps.
 pub fn expect_power_diagram(boundary: Boundary, found: [Cell]) {
-  slack = 10.0 * boundary.resolution
+  expect boundary.resolution == promised_resolution(boundary.corners)
+  slack = 10.0 * promised_resolution(boundary.corners)
   var total = 0.0
   for cell in found {
     expect cell.corners.size == 0 or cell.corners.size >= 3
@@ -97,6 +107,7 @@ fn expect_neighbors(found: [Cell], slack: F64) {
   for i, cell in found {
     expect cell.neighbors.is_sorted() and Set.of(cell.neighbors).size == cell.neighbors.size
     expect not cell.neighbors.has(i)
+    expect cell.neighbors.all(j => not found[j].is_empty())
     for j, other in found {
       expect cell.neighbors.has(j) == other.neighbors.has(i)
       if j >= i { continue }
@@ -104,12 +115,14 @@ fn expect_neighbors(found: [Cell], slack: F64) {
       shared = touching(cell, other, slack) + touching(other, cell, slack)
 
       // The cells on each side of a very thin one seem to touch, though it's between them.
-      is_parted =
-        cell.neighbors.any(k => other.neighbors.has(k) and is_thin(found[k].corners, slack))
+      is_parted = cell.neighbors.any(k => {
+        other.neighbors.has(k) and found[k].area() <= slack * diameter(found[k].corners)
+      })
+
       if cell.neighbors.has(j) {
         expect shared.any(a => shared.any(b => (a - b).length() > slack / 10.0))
       } else if not is_parted {
-        expect shared.all(a => shared.all(b => (a - b).length() < 1e4 * slack))
+        expect shared.all(a => shared.all(b => (a - b).length() < 10.0 * slack))
       }
     }
   }
