@@ -66,22 +66,42 @@ pub fn is_in_range(point: Point) -> Bool {
 // Whether the path goes once around its own hull, counterclockwise, and never leaves its sides.
 fn traces(path: [Point], hull: [Point], resolution: F64) -> Bool {
   start = path.find(hull[0]) else panic("a hull's corners come from its points")
-  var sides_done = 0
-  for step in 1..=path.size {
-    point = path[(start + step) % path.size]
-    while sides_done < hull.size {
-      decreases hull.size - sides_done
 
-      if (point - hull[(sides_done + 1) % hull.size]).length() > resolution { break }
-      sides_done += 1
-    }
-
-    from = hull[sides_done % hull.size]
-    to = hull[min(sides_done + 1, hull.size) % hull.size]
-    if distance_to_side(point, from, to) > resolution { return false }
+  // Near a sharp corner, rounding can't tell which side a point is on, so each is kept in mind.
+  var sides: List<Size> = [0]
+  for step in start..start + path.size {
+    sides =
+      sides_after(sides, path[step % path.size], path[(step + 1) % path.size], hull, resolution)
   }
 
-  sides_done == hull.size
+  sides.has(hull.size)
+}
+
+// Returns the sides of the hull that a path may be on after a move, given those that it may have
+// been on before. Both lists rise. Side `hull.size` is just the first corner, where a lap ends.
+fn sides_after(
+  before: [Size],
+  from: Point,
+  to: Point,
+  hull: [Point],
+  resolution: F64,
+) -> List<Size> {
+  var after = List<Size>(), untried = 0
+  for first in before {
+    if first < untried { continue }
+    for side in first..=hull.size {
+      begin = hull[side % hull.size]
+      end = hull[min(side + 1, hull.size) % hull.size]
+
+      // A move only gets to a later side by passing each corner on the way.
+      if side > first and distance_to_side(begin, from, to) > resolution { break }
+      untried = side + 1
+      is_finished = side < hull.size and to == end
+      if not is_finished and distance_to_side(to, begin, end) <= resolution { after.push(side) }
+    }
+  }
+
+  after
 }
 
 fn distance_to_side(point: Point, from: Point, to: Point) -> F64 {

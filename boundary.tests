@@ -27,6 +27,24 @@ test "a path that crosses itself or goes around twice isn't convex" {
   expect Boundary(each(bow_tie, star, triangle + triangle)) fails :not_convex
 }
 
+test "a path that doubles back from a corner isn't convex" {
+  (a, b, c, middle) = (vec2(0.0, 0.0), vec2(2.0, 0.0), vec2(0.0, 2.0), vec2(1.0, 0.0))
+  expect Boundary([a, b, middle, c]) fails :not_convex
+  expect Boundary([a, b, a, b, c]) fails :not_convex
+  expect Boundary([a, b, c, a, c]) fails :not_convex
+}
+
+test "a sharp corner is accepted, though rounding has crossed its two sides" {
+  needle = path([
+    (3242.8963081535794, -1689.734260341695),
+    (3242.839728457432, -1691.1099283262147),
+    (3242.839728460572, -1691.1099282498637),
+    (3242.9051335851523, -1689.51968159619),
+  ])
+
+  expect Boundary(each(needle, needle.reversed())) succeeds
+}
+
 test "a boundary needs an area" {
   expect Boundary([]) fails :no_area
   expect Boundary(path([(0.0, 0.0), (1.0, 1.0), (2.0, 2.0)])) fails :no_area

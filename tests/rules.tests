@@ -98,7 +98,9 @@ pub fn expect_power_diagram(boundary: Boundary, found: [Cell]) {
     for rival in found { expect is_thin(part_lost(cell, rival.site), slack) }
   }
 
-  expect total.is_near(boundary.area, slack * boundary.area.sqrt() * F64(found.size))
+  // A gap may run the whole length of a thin boundary.
+  length = max(boundary.area.sqrt(), diameter(boundary.corners) / 10.0)
+  expect total.is_near(boundary.area, slack * length * F64(found.size))
   expect_neighbors(found, slack)
 }
 
