@@ -16,7 +16,7 @@
 ## Other rules that a user would notice
 - Labels are only carried along, so they may repeat. Neighbors are listed by index, in rising order.
 - If `divide` or `relax` is given several sites at one position, the heaviest gets the cell, or the first of those that tie.
-- A cell that's no wider on average than the boundary's resolution is empty, and the cells around it close the gap. The largest cell always stays.
+- A cell that's no wider on average than the boundary's resolution is empty, and the cells around it close the gap. Where such cells are side by side, they go a few at a time, and one that has grown wide enough by then stays. So does the largest cell, if they're all too thin.
 - A shared border shorter than four times the resolution counts as a point.
 - A boundary drops repeated corners, corners along a side, and dents within the resolution. It's refused if it's no wider than the resolution, or if its area is under 1e-200.
 - A share of 0 gets an empty cell, and a weight low enough to keep it empty. That site may be on top of another.

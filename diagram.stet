@@ -6,6 +6,7 @@ import ./geometry/exact { Point, Seed }
 import ./geometry/ordering
 import ./geometry/polygons
 import ./geometry/triangulation { Triangulation }
+import ./slivers
 
 // Above this, it's faster to cut a cell from the boundary's box and then see whether it's inside.
 const many_corners = 32
@@ -98,18 +99,12 @@ pub spec fn are_mutual(lists: [List<Size>]) -> Bool {
 pub fn without_slivers(boundary: Boundary, seeds: [Seed]) -> Diagram {
   var members = contenders(seeds)
   var diagram = Diagram(boundary, members.map(i => seeds[i]))
+  loop {
+    decreases members.size
 
-  // The largest cell always stays, so that something covers the boundary.
-  largest = diagram.polygons.find_max_by(corners => polygons.area(corners))
-  var survivors = List<Size>()
-  for at, corners in diagram.polygons {
-    if at == largest or not polygons.is_sliver(corners, boundary.resolution) {
-      survivors.push(members[at])
-    }
-  }
-
-  if survivors.size < members.size {
-    members = survivors
+    kept = slivers.survivors(boundary, members.map(i => seeds[i]), diagram.polygons)
+    if kept.size == members.size { break }
+    members = kept.map(at => members[at])
     diagram = Diagram(boundary, members.map(i => seeds[i]))
   }
 

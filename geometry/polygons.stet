@@ -89,7 +89,7 @@ fn extend_chain(edit corners: List<Point>, start: Int, point: Point) {
 }
 
 // Turns an outline that rounding has roughened into a convex polygon. Corners that are within the
-// resolution of each other become one.
+// resolution of each other become one, unless nothing would be left.
 pub fn tidy(outline: [Point], resolution: F64) -> List<Point> {
   var kept = List<Point>()
   for point in outline {
@@ -98,5 +98,6 @@ pub fn tidy(outline: [Point], resolution: F64) -> List<Point> {
     if not is_repeat { kept.push(point) }
   }
 
-  hull(kept)
+  corners = hull(kept)
+  if corners.is_empty() { hull(copy outline) } else { corners }
 }

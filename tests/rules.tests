@@ -106,28 +106,38 @@ pub fn expect_power_diagram(boundary: Boundary, found: [Cell]) {
 
 // Neighbors are mutual, they touch, and cells with a side in common are neighbors.
 fn expect_neighbors(found: [Cell], slack: F64) {
+  is_narrow = found.map(cell => cell.area() <= slack * diameter(cell.corners))
   for i, cell in found {
     expect cell.neighbors.is_sorted() and Set.of(cell.neighbors).size == cell.neighbors.size
     expect not cell.neighbors.has(i)
     expect cell.neighbors.all(j => not found[j].is_empty())
+
+    // The cells on each side of very thin ones seem to touch, though those are between them.
+    parted = reached_through(found, is_narrow, i)
     for j, other in found {
       expect cell.neighbors.has(j) == other.neighbors.has(i)
       if j >= i { continue }
 
       shared = touching(cell, other, slack) + touching(other, cell, slack)
 
-      // The cells on each side of a very thin one seem to touch, though it's between them.
-      is_parted = cell.neighbors.any(k => {
-        other.neighbors.has(k) and found[k].area() <= slack * diameter(found[k].corners)
-      })
-
       if cell.neighbors.has(j) {
         expect shared.any(a => shared.any(b => (a - b).length() > slack / 10.0))
-      } else if not is_parted {
+      } else if not parted.has(j) {
         expect shared.all(a => shared.all(b => (a - b).length() < 10.0 * slack))
       }
     }
   }
+}
+
+// Returns the cells that a walk from neighbor to neighbor can reach, if it only crosses narrow
+// ones.
+fn reached_through(found: [Cell], is_narrow: [Bool], start: Size) -> Set<Size> {
+  var reached = Set<Size>(), waiting = copy found[start].neighbors
+  while waiting.pop() is some(at) {
+    if reached.add(at) and is_narrow[at] { waiting.extend(found[at].neighbors) }
+  }
+
+  reached
 }
 
 fn touching(cell: Cell, other: Cell, slack: F64) -> List<Point> {
