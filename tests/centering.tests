@@ -27,6 +27,61 @@ test "a round moves each site to its cell's center, and leaves one with no cell 
   expect relax(boundary, [], 1) fails :no_sites
 }
 
+// Sites in a row settle so slowly that every one of these rounds still moves them.
+test "relaxing runs for exactly the rounds asked for" {
+  boundary = Boundary.rectangle(4.0, 1.0)
+  start = List.filled_by(8, i => Site { label: "{i}", position: point(0.1 * F64(i), 0.0) })
+  rounds = each(1, 2, 41, 300)
+  var sites = copy start
+  for _ in 0..rounds {
+    moved = divide(boundary, sites)
+      .map(cell => Site { ..cell.site, position: cell.center() else panic("no cell is empty") })
+    expect moved != sites
+    sites = moved
+  }
+
+  expect relax(boundary, start, rounds) == divide(boundary, sites)
+}
+
+// The sites are opposite each other, so they need no weights, and move just as `relax` moves them.
+test "a fit centers for exactly the rounds asked for" {
+  boundary = Boundary.rectangle(4.0, 4.0)
+  sites = [
+    Site { label: "a", position: point(0.5, 1.0) },
+    Site { label: "b", position: point(3.5, 3.0) },
+  ]
+  targets = sites.map(site => Target { label: site.label, position: site.position, share: 1.0 })
+  rounds = each(1, 2, 3, 20)
+  found =
+    fit(boundary, targets, FitOptions { max_steps: 0, centering_rounds: rounds }).layout().cells
+  for i, cell in relax(boundary, sites, rounds) {
+    expect (found[i].site.position - cell.site.position).length() < 1e-9
+  }
+}
+
+// The shares are so uneven that no position of the sites is tuned in this few steps.
+test "each position of the sites gets max_steps, and all of those are counted" {
+  targets = List.filled_by(6, i => {
+    Target { label: "{i}", position: point(F64(i % 3), F64(i / 3)), share: 1000.0.powi(i) }
+  })
+
+  options = FitOptions { max_steps: each(0, 1, 2), centering_rounds: each(0, 1, 3) }
+  outcome = fit(Boundary.rectangle(4.0, 4.0), targets, options)
+  expect outcome is :out_of_steps(_)
+  expect outcome.layout().steps == (options.centering_rounds + 1) * options.max_steps
+}
+
+test "centering leaves a site with no share where it is" {
+  targets = [
+    Target { label: "a", position: point(1.0, 1.0), share: 0.0 },
+    Target { label: "b", position: point(1.0, 1.0), share: 1.0 },
+  ]
+
+  outcome = fit(Boundary.rectangle(4.0, 4.0), targets, FitOptions { centering_rounds: 2 })
+  expect outcome.layout().cells.map(cell => cell.site.position)
+    == [point(1.0, 1.0), point(2.0, 2.0)]
+}
+
 test "relaxed sites obey the rules" (shape: Shape, seed: u32) {
   var rng = random.new(seed)
   sites = scattered(edit rng)
