@@ -20,6 +20,7 @@
 - A shared border shorter than four times the resolution counts as a point.
 - A boundary drops repeated corners, corners along a side, and dents within the resolution. It's refused if it's no wider than the resolution, or if its area is under 1e-200.
 - A share of 0 gets an empty cell, and a weight low enough to keep it empty. That site may be on top of another.
+- A share above 0 never has a target area of 0. One that would round to 0 is given as 2.2e-308, which no cell can meet.
 - A site whose cell is empty doesn't move when sites are centered.
 - Centering runs for exactly the number of rounds asked for. The weights are tuned after the last move, so sites end near their centers and not exactly on them.
 - Passing a fit's sites to `divide` gives exactly the fit's cells. Only the differences between weights mean anything.

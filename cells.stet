@@ -171,7 +171,8 @@ pub fn fit(boundary: Boundary, targets: [Target], options: FitOptions = FitOptio
   last_steps = newton.tune(edit trial, goal, options.max_steps)
 
   cells = cells_around(boundary, tuned_sites(boundary, targets, members, trial.seeds))
-  target_areas = fractions.map(fraction => fraction * boundary.area)
+  target_areas =
+    List.filled_by(targets.size, i => target_area(boundary, targets[i].share, fractions[i]))
   area_errors = List.filled_by(cells.size, i => cells[i].area() - target_areas[i])
   layout = Layout { cells, target_areas, area_errors, steps: steps + last_steps }
   if layout.is_within(options.tolerance) { return :fitted(layout) }
@@ -245,6 +246,11 @@ fn fractions_of_total(shares: [F64]) -> List<F64> {
   scaled = shares.map(share => share / largest)
   total = math.exact_sum(scaled)
   scaled.map(share => share / total)
+}
+
+// If a tiny share's area were rounded to 0, an empty cell would meet it.
+fn target_area(boundary: Boundary, share: F64, fraction: F64) -> F64 {
+  if share > 0.0 { max(fraction * boundary.area, F64.smallest_normal()) } else { 0.0 }
 }
 
 // Returns a weight with which a site, wherever it is, loses all of the boundary to the seed.

@@ -43,6 +43,14 @@ test "awkward targets are fitted, or the fit says that they weren't" (shape: Sha
   layout = outcome.layout()
   expect_power_diagram(shape.boundary(), layout.cells)
 
+  whole = shoelace_area(shape.boundary().corners)
+  total = targets.sum(target => target.share)
+  for i, target in targets {
+    wanted = target.share / total * whole
+    expect layout.target_areas[i].is_near(wanted, 1e-12 * wanted + 1e-307)
+    expect (layout.target_areas[i] > 0.0) == (target.share > 0.0)
+  }
+
   misses = List.filled_by(targets.size, i => {
     (shoelace_area(layout.cells[i].corners) - layout.target_areas[i]).abs()
       > 1e-6 * layout.target_areas[i]
