@@ -66,7 +66,7 @@ pub fn Cell.center(self) -> Point? { polygons.center(@corners) }
 pub fn divide(boundary: Boundary, sites: [Site]) -> List<Cell> fails SiteError {
   claim succeeds == (sites.size > 0 and every site in sites { is_usable(site) })
   claim if succeeds {
-    is_cell_per_site(result, sites) and has_mutual_neighbors(result)
+    is_cell_per_site(result, sites) and has_sound_neighbors(result)
   }
 
   if sites.is_empty() { fail :no_sites }
@@ -83,7 +83,7 @@ pub fn divide(boundary: Boundary, sites: [Site]) -> List<Cell> fails SiteError {
 pub fn relax(boundary: Boundary, sites: [Site], rounds: Size) -> List<Cell> fails SiteError {
   claim succeeds == (sites.size > 0 and every site in sites { is_usable(site) })
   claim if succeeds {
-    is_cell_per_moved_site(result, sites) and has_mutual_neighbors(result)
+    is_cell_per_moved_site(result, sites) and has_sound_neighbors(result)
   }
 
   var cells = divide(boundary, sites)
@@ -96,7 +96,7 @@ pub fn relax(boundary: Boundary, sites: [Site], rounds: Size) -> List<Cell> fail
 }
 
 fn cells_around(boundary: Boundary, sites: [Site]) -> List<Cell> {
-  claim is_cell_per_site(result, sites) and has_mutual_neighbors(result)
+  claim is_cell_per_site(result, sites) and has_sound_neighbors(result)
 
   seeds = sites.map(site => Seed { position: site.position, weight: site.weight })
   found = diagram.without_slivers(boundary, seeds)
@@ -153,7 +153,7 @@ pub fn fit(boundary: Boundary, targets: [Target], options: FitOptions = FitOptio
     fails SiteError {
   claim succeeds == are_usable(targets)
   claim if succeeds { is_cell_per_target(result.layout().cells, targets) }
-  claim if succeeds { has_mutual_neighbors(result.layout().cells) }
+  claim if succeeds { has_sound_neighbors(result.layout().cells) }
   claim if succeeds { reports_true_errors(result.layout()) }
   claim if succeeds {
     (result is :fitted(_)) == meets_targets(result.layout(), options.tolerance)
@@ -295,9 +295,12 @@ spec fn is_cell_per_target(cells: [Cell], targets: [Target]) -> Bool {
   cells.size == targets.size and every i, cell in cells { cell.site.label == targets[i].label }
 }
 
-spec fn has_mutual_neighbors(cells: [Cell]) -> Bool {
+// Neighbors are mutual, and are listed once each in rising order. None is empty or the cell itself.
+spec fn has_sound_neighbors(cells: [Cell]) -> Bool {
   every a, cell in cells {
-    every b in cell.neighbors { b < cells.size and cells[b].neighbors.has(a) }
+    ordering.is_rising(cell.neighbors) and every b in cell.neighbors {
+      b != a and b < cells.size and cells[b].neighbors.has(a) and cells[b].corners.size > 0
+    }
   }
 }
 

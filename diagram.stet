@@ -3,7 +3,7 @@
 import ./boundary { Boundary }
 import ./geometry/borders { Border }
 import ./geometry/exact { Point, Seed }
-import ./geometry/ordering
+import ./geometry/ordering { are_distinct_indexes, is_rising }
 import ./geometry/polygons
 import ./geometry/triangulation { Triangulation }
 import ./slivers
@@ -12,19 +12,32 @@ import ./slivers
 const many_corners = 32
 
 // There's a polygon for each seed, in the same order, and one contact for each pair of neighbors.
-pub data Diagram { polygons: List<List<Point>>, contacts: List<Contact> }
+pub type Diagram { pub readonly polygons: List<List<Point>>, pub readonly contacts: List<Contact> }
+  claim every contact in @contacts { joins_two_cells(contact, @polygons) }
 
 // The cells of the seeds at indexes a and b share a border of this length.
 pub data Contact { a: Size, b: Size, length: F64 }
 
+pub spec fn joins_two_cells(contact: Contact, cells: [List<Point>]) -> Bool {
+  contact.a != contact.b
+    and contact.a < cells.size
+    and cells[contact.a].size > 0
+    and contact.b < cells.size
+    and cells[contact.b].size > 0
+}
+
 // It's fastest if the seeds are in `along_curve` order. Of the heaviest seeds at one position, any
 // one may get the cell.
 pub fn Diagram.new(boundary: Boundary, seeds: [Seed]) -> Diagram {
+  claim result.polygons.size == seeds.size
+
   mesh = Triangulation(seeds, boundary.corners)
   rivals = mesh.rivals()
   var cells = List<List<Point>>(), contacts = List<Contact>()
   var borders = List<Border>(), cutter = Cutter(boundary)
   for a, seed in seeds {
+    invariant cells.size == a and every contact in contacts { joins_two_cells(contact, cells) }
+
     borders.clear()
     for b in rivals[a] {
       borders.push(Border.between(seed, mesh.seeds[b], boundary.resolution))
@@ -32,7 +45,9 @@ pub fn Diagram.new(boundary: Boundary, seeds: [Seed]) -> Diagram {
 
     cells.push(cutter.cell(boundary, borders))
     for k, b in rivals[a] {
-      if b > a { continue }
+      invariant every contact in contacts { joins_two_cells(contact, cells) }
+
+      if b >= a or cells[a].is_empty() or cells[b].is_empty() { continue }
       length = borders[k].shared_length(cells[a], cells[b], boundary.resolution) else continue
       contacts.push(Contact { a, b, length })
     }
@@ -76,30 +91,58 @@ fn Cutter.cut(edit self, start: [Point], borders: [Border]) {
 
 // Returns the indexes of each cell's neighbors, in rising order.
 pub fn Diagram.neighbors(self) -> List<List<Size>> {
-  claim result.size == @polygons.size and are_mutual(result)
+  claim result.size == @polygons.size
+  claim every a, list in result {
+    is_rising(list) and every b in list {
+      b != a and b < result.size and result[b].has(a) and @polygons[b].size > 0
+    }
+  }
+
+  // No contact is left out.
+  claim every contact in @contacts { result[contact.a].has(contact.b) }
 
   var lists = List.filled(@polygons.size, List<Size>())
-  for contact in @contacts {
+  for at, contact in @contacts {
+    invariant every a, list in lists {
+      every b in list {
+        b != a and b < lists.size and lists[b].has(a) and @polygons[b].size > 0
+      }
+    }
+
+    invariant every done in @contacts[..at] { lists[done.a].has(done.b) }
+
     lists[contact.a].push(contact.b)
     lists[contact.b].push(contact.a)
   }
 
-  for edit list in lists { list.sort() }
+  spec unsorted = lists
+  for at, edit list in lists {
+    invariant lists.size == unsorted.size and every a in 0..lists.size {
+      (a >= at or is_rising(lists[a])) and every b: Size { lists[a].has(b) == unsorted[a].has(b) }
+    }
+
+    sort_without_repeats(edit list)
+  }
+
   lists
 }
 
-pub spec fn are_mutual(lists: [List<Size>]) -> Bool {
-  every a, list in lists {
-    every b in list { b < lists.size and lists[b].has(a) }
-  }
+fn sort_without_repeats(edit list: List<Size>) {
+  claim is_rising(list) and every n: Size { list.has(n) == (old list).has(n) }
+
+  list.sort()
+  list.dedup()
 }
 
 // Returns the diagram of any seeds. A cell that's too thin to tell from rounding is left empty, and
 // the cells around it close the gap.
 pub fn without_slivers(boundary: Boundary, seeds: [Seed]) -> Diagram {
+  claim result.polygons.size == seeds.size
+
   var members = contenders(seeds)
   var diagram = Diagram(boundary, members.map(i => seeds[i]))
   loop {
+    invariant are_distinct_indexes(members, seeds.size) and diagram.polygons.size == members.size
     decreases members.size
 
     kept = slivers.survivors(boundary, members.map(i => seeds[i]), diagram.polygons)
@@ -108,17 +151,37 @@ pub fn without_slivers(boundary: Boundary, seeds: [Seed]) -> Diagram {
     diagram = Diagram(boundary, members.map(i => seeds[i]))
   }
 
-  var cells = List.filled(seeds.size, List<Point>())
-  for at, corners in take diagram.polygons { cells[members[at]] = corners }
-  for edit contact in diagram.contacts {
-    contact = Contact { ..contact, a: members[contact.a], b: members[contact.b] }
+  diagram.renumbered(members, seeds.size)
+}
+
+// Moves each cell to its new index among `count` cells. The rest are empty.
+fn Diagram.renumbered(take self, indexes: [Size], count: Size) -> Diagram {
+  proved require indexes.size == @polygons.size and are_distinct_indexes(indexes, count)
+  claim result.polygons.size == count
+
+  Diagram { polygons: before, contacts } = take self
+  spec was = before
+  var cells = List.filled(count, List<Point>())
+  for at, corners in take before {
+    invariant cells.size == count and every k in 0..at { cells[indexes[k]].size == was[k].size }
+
+    cells[indexes[at]] = corners
   }
 
-  Diagram { polygons: cells, contacts: diagram.contacts }
+  Diagram {
+    polygons: cells,
+    contacts: contacts.map(contact => Contact {
+      ..contact,
+      a: indexes[contact.a],
+      b: indexes[contact.b],
+    }),
+  }
 }
 
 // Returns the index of one seed at each position: the heaviest, or the first of those that tie.
 fn contenders(seeds: [Seed]) -> List<Size> {
+  claim are_distinct_indexes(result, seeds.size)
+
   var order = ordering.indexes(seeds.size)
   order.sort_by(i => (seeds[i].position.x, seeds[i].position.y, -seeds[i].weight))
   order.dedup_by(i => seeds[i].position)

@@ -3,7 +3,7 @@
 import ./boundary { Boundary }
 import ./diagram { Diagram }
 import ./geometry/exact { Point, Seed }
-import ./geometry/ordering
+import ./geometry/ordering { are_distinct_indexes }
 import ./geometry/polygons
 import ./geometry/triangulation { Triangulation }
 
@@ -13,6 +13,8 @@ type Fate = goes | stays | waits
 // Returns the indexes of the seeds that keep a cell, in rising order. Slivers that are side by side
 // may together be far wider than rounding, so they go a few at a time, while the others grow.
 pub fn survivors(boundary: Boundary, seeds: [Seed], cells: [List<Point>]) -> List<Size> {
+  claim are_distinct_indexes(result, seeds.size) and result.size <= seeds.size
+
   var is_kept = List.filled(seeds.size, false), open = ordering.indexes(seeds.size)
   var round = fates(boundary, seeds, cells)
   loop {

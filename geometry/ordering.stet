@@ -6,6 +6,8 @@ import ./exact { Point }
 // Returns the points' indexes in the order that a Hilbert curve passes them. The curve is drawn
 // over the ranks of their coordinates, so that it also finds its way through tight clusters.
 pub fn along_curve(points: [Point]) -> List<Size> {
+  claim result.size == points.size and are_distinct_indexes(result, points.size)
+
   columns = ranks(points.map(point => (point.x, point.y)))
   rows = ranks(points.map(point => (point.y, point.x)))
   var side = 1
@@ -26,6 +28,19 @@ pub fn coarse_to_fine(count: Size) -> List<Size> {
 }
 
 pub fn indexes(count: Size) -> List<Size> { List<Size>.filled_by(count, i => i) }
+
+pub spec fn are_distinct_indexes(list: [Size], count: Int) -> Bool {
+  every j, index in list {
+    index < count and every i in 0..j { list[i] != index }
+  }
+}
+
+// Nothing in such a list is repeated.
+pub spec fn is_rising(list: [Size]) -> Bool {
+  every j in 0..list.size {
+    every i in 0..j { list[i] < list[j] }
+  }
+}
 
 fn ranks(keys: [(F64, F64)]) -> List<Int> {
   var order = indexes(keys.size), found = List.filled(keys.size, 0)
