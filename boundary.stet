@@ -32,6 +32,7 @@ pub type Boundary {
   // The length below which a difference is taken to be a rounding error.
   pub readonly resolution: F64,
 } where corners.size >= 3
+  claim identical(@area, polygons.area(@corners))
 
 // The corners may run in either direction. Repeated corners, corners along a side and dents no
 // deeper than rounding are dropped.

@@ -159,6 +159,30 @@ pub fn fit(boundary: Boundary, targets: [Target], options: FitOptions = FitOptio
     (result is :fitted(_)) == meets_targets(result.layout(), options.tolerance)
   }
 
+  // The targets are the caller's shares of the boundary.
+  claim if succeeds {
+    shares = targets.map(target => target.share)
+    largest = shares.max() else 0.0
+    total = math.exact_sum(shares.map(share => share / largest))
+    whole = polygons.area(boundary.corners)
+    every i, target in targets {
+      identical(result.layout().target_areas[i], area_of_share(target.share, largest, total, whole))
+    }
+  }
+
+  // Nobody who asked for area has a target of none, and a success gives none to anyone else.
+  claim if succeeds {
+    every i, target in targets {
+      (result.layout().target_areas[i] == 0.0) == (target.share == 0.0)
+    }
+  }
+
+  claim if succeeds and result is :fitted(layout) {
+    every i, cell in layout.cells {
+      if cell.area() > 0.0 { targets[i].share > 0.0 }
+    }
+  }
+
   members = sharers(targets)
   fractions = fractions_of_total(targets.map(target => target.share))
   goal = Goal { boundary, targets: members.map(i => fractions[i]), tolerance: options.tolerance }
@@ -173,8 +197,15 @@ pub fn fit(boundary: Boundary, targets: [Target], options: FitOptions = FitOptio
   cells = cells_around(boundary, tuned_sites(boundary, targets, members, trial.seeds))
   target_areas =
     List.filled_by(targets.size, i => target_area(boundary, targets[i].share, fractions[i]))
+  prove every i, target in targets { target.share > 0.0 or identical(target_areas[i], 0.0) }
   area_errors = List.filled_by(cells.size, i => cells[i].area() - target_areas[i])
   layout = Layout { cells, target_areas, area_errors, steps: steps + last_steps }
+  prove every cell in layout.cells {
+    if (cell.area() - 0.0).abs() <= options.tolerance * 0.0 { not cell.area() > 0.0 }
+  } by {
+    zero_needs_no_area(cell.area(), options.tolerance)
+  }
+
   if layout.is_within(options.tolerance) { return :fitted(layout) }
   if last_steps < options.max_steps { :stalled(layout) } else { :out_of_steps(layout) }
 }
@@ -304,6 +335,11 @@ spec fn has_sound_neighbors(cells: [Cell]) -> Bool {
   }
 }
 
+// The total is that of the shares, when each is divided by the largest.
+spec fn area_of_share(share: F64, largest: F64, total: F64, whole: F64) -> F64 {
+  if share == 0.0 { 0.0 } else { max(share / largest / total * whole, F64.smallest_normal()) }
+}
+
 spec fn reports_true_errors(layout: Layout) -> Bool {
   layout.target_areas.size == layout.cells.size
     and layout.area_errors.size == layout.cells.size
@@ -316,4 +352,8 @@ spec fn meets_targets(layout: Layout, tolerance: F64) -> Bool {
   layout.target_areas.size == layout.cells.size and every i, cell in layout.cells {
     (cell.area() - layout.target_areas[i]).abs() <= tolerance * layout.target_areas[i]
   }
+}
+
+proof fn zero_needs_no_area(area: F64, tolerance: Tolerance) {
+  claim if (area - 0.0).abs() <= tolerance * 0.0 { not area > 0.0 }
 }
