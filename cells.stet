@@ -7,7 +7,7 @@ import math
 import ./boundary as boundaries
 import ./diagram
 import ./fitting/centering
-import ./fitting/newton { Goal }
+import ./fitting/newton { Goal, are_at }
 import ./fitting/start
 import ./geometry/exact { Seed }
 import ./geometry/ordering
@@ -183,12 +183,24 @@ pub fn fit(boundary: Boundary, targets: [Target], options: FitOptions = FitOptio
     }
   }
 
+  // Only centering moves a site, and never one that has no share.
+  claim if succeeds {
+    every i, cell in result.layout().cells {
+      if options.centering_rounds == 0 or targets[i].share == 0.0 {
+        identical(cell.site.position, targets[i].position)
+      }
+    }
+  }
+
   members = sharers(targets)
   fractions = fractions_of_total(targets.map(target => target.share))
   goal = Goal { boundary, targets: members.map(i => fractions[i]), tolerance: options.tolerance }
   var trial = start.cold(goal, members.map(i => targets[i].position))
   var steps = 0
-  for _ in 0..options.centering_rounds {
+  for round in 0..options.centering_rounds {
+    invariant trial.seeds.size == members.size
+    invariant round > 0 or are_at(trial.seeds, members.map(i => targets[i].position))
+
     steps += centering.round(edit trial, goal, options.max_steps)
   }
 
@@ -225,6 +237,14 @@ fn tuned_sites(
   members: [Size],
   seeds: [Seed],
 ) -> List<Site> {
+  proved require seeds.size == members.size and members.size > 0
+  proved require every i in members { i < targets.size }
+  claim result.size == targets.size and every i, site in result {
+    site.label == targets[i].label
+      and (identical(site.position, targets[i].position)
+        or any at, seed in seeds { members[at] == i and identical(site.position, seed.position) })
+  }
+
   weight = losing_weight(boundary, seeds[0])
   var all = targets.map(target => Seed { position: target.position, weight })
   for at, seed in seeds { all[members[at]] = seed }
@@ -238,6 +258,9 @@ fn tuned_sites(
 // Checks the targets, and returns the indexes of those that have a share, in `along_curve` order.
 fn sharers(targets: [Target]) -> List<Size> fails SiteError {
   claim succeeds == are_usable(targets)
+  claim if succeeds {
+    result.size > 0 and every i in result { i < targets.size and targets[i].share > 0.0 }
+  }
 
   if targets.is_empty() { fail :no_sites }
   var members = List<Size>(), owners = Map<(u64, u64), Size>()

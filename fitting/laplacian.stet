@@ -17,6 +17,7 @@ pub data Link { a: Size, b: Size, conductance: F64 }
 // as rounding lets them get. The graph should be connected, and the outflows should add up to 0.
 pub fn solve(links: [Link], outflows: [F64], allowances: [F64]) -> List<F64> {
   require allowances.size == outflows.size
+  claim result.size == outflows.size
 
   count = outflows.size
   factor = Factor(count, links)

@@ -19,8 +19,20 @@ pub data Goal { boundary: Boundary, targets: List<F64>, tolerance: F64 }
 
 // Some seeds, and the cells that they get. The areas are fractions too, and a sliver's is 0.
 pub type Trial { pub readonly seeds: List<Seed>, pub readonly diagram: Diagram, areas: List<F64> }
+  claim @diagram.polygons.size == @seeds.size and @areas.size == @seeds.size
+
+pub spec fn are_at(seeds: [Seed], positions: [Point]) -> Bool {
+  seeds.size == positions.size and every i, seed in seeds { identical(seed.position, positions[i]) }
+}
+
+pub spec fn are_unmoved(seeds: [Seed], before: [Seed]) -> Bool {
+  seeds.size == before.size
+    and every i, seed in seeds { identical(seed.position, before[i].position) }
+}
 
 pub fn Trial.new(boundary: Boundary, take seeds: List<Seed>) -> Trial {
+  claim identical(result.seeds, old seeds)
+
   diagram = Diagram(boundary, seeds)
   areas = diagram.polygons.map(corners => {
     is_sliver = polygons.is_sliver(corners, boundary.resolution)
@@ -52,6 +64,8 @@ fn Trial.worst_error(self, goal: Goal) -> F64 {
 // Improves the trial until it meets the goal, no step helps, or it has taken `max_steps`. Returns
 // the number of steps that it took.
 pub fn tune(edit trial: Trial, goal: Goal, max_steps: Size) -> Size {
+  claim are_unmoved(trial.seeds, old trial.seeds)
+
   if not trial.has_every_cell() or trial.worst_error(goal) <= goal.tolerance { return 0 }
 
   var steps = 0
@@ -69,8 +83,12 @@ pub fn tune(edit trial: Trial, goal: Goal, max_steps: Size) -> Size {
 }
 
 fn approach(edit trial: Trial, goal: Goal, max_steps: Size) -> Size {
+  claim are_unmoved(trial.seeds, old trial.seeds)
+
   var stride = 1.0
   for steps in 0..max_steps {
+    invariant are_unmoved(trial.seeds, old trial.seeds)
+
     if trial.worst_error(goal) <= goal.tolerance { return steps }
 
     // A stride that was just needed is a good guess at the next one.
@@ -82,6 +100,8 @@ fn approach(edit trial: Trial, goal: Goal, max_steps: Size) -> Size {
 
 // Moves the weights by the longest stride that helps, and returns it.
 fn step(edit trial: Trial, goal: Goal, longest: F64) -> F64? {
+  claim are_unmoved(trial.seeds, old trial.seeds)
+
   changes = newton_changes(trial, goal)
   misfit = trial.misfit(goal)
   var stride = longest

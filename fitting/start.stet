@@ -3,10 +3,12 @@
 import ../boundary { Boundary }
 import ../geometry/exact { Point, Seed }
 import ../geometry/polygons
-import ./newton { Goal, Trial }
+import ./newton { Goal, Trial, are_at }
 
 // Returns a trial in which every cell has some area, unless rounding prevents it.
 pub fn cold(goal: Goal, positions: [Point]) -> Trial {
+  claim are_at(result.seeds, positions)
+
   plain = Trial(goal.boundary, positions.map(position => Seed { position, weight: 0.0 }))
   if positions.all(position => position == positions[0]) { return plain }
   better(goal, plain, Trial(goal.boundary, spread_out(goal.boundary, positions)))
@@ -15,6 +17,8 @@ pub fn cold(goal: Goal, positions: [Point]) -> Trial {
 // The same, for seeds that have just moved to their cells' centers. Their old weights are nearly
 // right, but may squeeze out a small cell, so they're scaled down until none is lost.
 pub fn warm(goal: Goal, seeds: [Seed]) -> Trial {
+  claim result.seeds.size == seeds.size
+
   for scale in [1.0, 0.9, 0.5] {
     trial = Trial(goal.boundary, seeds.map(seed => Seed { ..seed, weight: seed.weight * scale }))
     if trial.has_every_cell() { return trial }
