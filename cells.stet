@@ -69,6 +69,9 @@ pub fn divide(boundary: Boundary, sites: [Site]) -> List<Cell> fails SiteError {
     is_cell_per_site(result, sites) and has_sound_neighbors(result)
   }
 
+  // The claims of `relax` and `fit` about `divide` rest on this.
+  claim if succeeds { identical(result, cells_around(boundary, sites)) }
+
   if sites.is_empty() { fail :no_sites }
   for i, site in sites {
     if not boundaries.is_in_range(site.position) { fail :bad_position(i) }
@@ -85,6 +88,9 @@ pub fn relax(boundary: Boundary, sites: [Site], rounds: Size) -> List<Cell> fail
   claim if succeeds {
     is_cell_per_moved_site(result, sites) and has_sound_neighbors(result)
   }
+
+  claim if succeeds { cells_around.calls.size == rounds + 1 }
+  claim if succeeds { are_cells_of_their_sites(boundary, result) }
 
   var cells = divide(boundary, sites)
   for _ in 0..rounds {
@@ -192,13 +198,24 @@ pub fn fit(boundary: Boundary, targets: [Target], options: FitOptions = FitOptio
     }
   }
 
+  // It does all the rounds, and takes no more steps than it's allowed for each position.
+  claim if succeeds { centering.round.calls.size == options.centering_rounds }
+  claim if succeeds {
+    result.layout().steps <= (options.centering_rounds + 1) * options.max_steps
+  }
+
+  claim if succeeds and result is :out_of_steps(layout) { layout.steps >= options.max_steps }
+
+  // The weights that it reports are those that make its cells.
+  claim if succeeds { are_cells_of_their_sites(boundary, result.layout().cells) }
+
   members = sharers(targets)
   fractions = fractions_of_total(targets.map(target => target.share))
   goal = Goal { boundary, targets: members.map(i => fractions[i]), tolerance: options.tolerance }
   var trial = start.cold(goal, members.map(i => targets[i].position))
   var steps = 0
   for round in 0..options.centering_rounds {
-    invariant trial.seeds.size == members.size
+    invariant trial.seeds.size == members.size and 0 <= steps <= round * options.max_steps
     invariant round > 0 or are_at(trial.seeds, members.map(i => targets[i].position))
 
     steps += centering.round(edit trial, goal, options.max_steps)
@@ -347,6 +364,10 @@ spec fn is_cell_per_moved_site(cells: [Cell], sites: [Site]) -> Bool {
 
 spec fn is_cell_per_target(cells: [Cell], targets: [Target]) -> Bool {
   cells.size == targets.size and every i, cell in cells { cell.site.label == targets[i].label }
+}
+
+spec fn are_cells_of_their_sites(boundary: Boundary, cells: [Cell]) -> Bool {
+  if divide(boundary, cells.map(cell => cell.site)) returns again { identical(again, cells) }
 }
 
 // Neighbors are mutual, and are listed once each in rising order. None is empty or the cell itself.

@@ -64,7 +64,7 @@ fn Trial.worst_error(self, goal: Goal) -> F64 {
 // Improves the trial until it meets the goal, no step helps, or it has taken `max_steps`. Returns
 // the number of steps that it took.
 pub fn tune(edit trial: Trial, goal: Goal, max_steps: Size) -> Size {
-  claim are_unmoved(trial.seeds, old trial.seeds)
+  claim result <= max_steps and are_unmoved(trial.seeds, old trial.seeds)
 
   if not trial.has_every_cell() or trial.worst_error(goal) <= goal.tolerance { return 0 }
 
@@ -83,7 +83,7 @@ pub fn tune(edit trial: Trial, goal: Goal, max_steps: Size) -> Size {
 }
 
 fn approach(edit trial: Trial, goal: Goal, max_steps: Size) -> Size {
-  claim are_unmoved(trial.seeds, old trial.seeds)
+  claim result <= max_steps and are_unmoved(trial.seeds, old trial.seeds)
 
   var stride = 1.0
   for steps in 0..max_steps {
