@@ -1,5 +1,7 @@
 // The convex region that's divided into cells.
 
+must only panic explicitly
+
 import vectors { vec2 }
 import ./geometry/exact { Point }
 import ./geometry/polygons
@@ -32,11 +34,18 @@ pub type Boundary {
   // The length below which a difference is taken to be a rounding error.
   pub readonly resolution: F64,
 } where corners.size >= 3
-  claim identical(@area, polygons.area(@corners))
+  claim identical(@area, polygons.area(@corners)) and not @area < 1e-200
 
 // The corners may run in either direction. Repeated corners, corners along a side and dents no
 // deeper than rounding are dropped.
 pub fn Boundary.new(corners: [Point]) -> Boundary fails BoundaryError {
+  claim if succeeds {
+    every corner in result.corners { polygons.is_among(corner, corners) }
+  }
+
+  claim (fails :bad_corner(_))
+    == any corner in corners { not (corner.x.abs() <= 1e100 and corner.y.abs() <= 1e100) }
+
   var largest = 0.0
   for i, corner in corners {
     if not is_in_range(corner) { fail :bad_corner(i) }
@@ -66,7 +75,10 @@ pub fn is_in_range(point: Point) -> Bool {
 
 // Whether the path goes once around its own hull, counterclockwise, and never leaves its sides.
 fn traces(path: [Point], hull: [Point], resolution: F64) -> Bool {
-  start = path.find(hull[0]) else panic("a hull's corners come from its points")
+  require hull.size >= 3
+  proved require path.has(hull[0])
+
+  start = path.find(hull[0]) else never
 
   // Near a sharp corner, rounding can't tell which side a point is on, so each is kept in mind.
   var sides: List<Size> = [0]
@@ -87,6 +99,8 @@ fn sides_after(
   hull: [Point],
   resolution: F64,
 ) -> List<Size> {
+  require hull.size >= 3
+
   var after = List<Size>(), untried = 0
   for first in before {
     if first < untried { continue }

@@ -1,6 +1,8 @@
 // Geometric tests whose answers rounding can't change. Each tries floats first, and falls back on
 // big integers when the result is too close to zero to trust. Every input has to be finite.
 
+must only panic explicitly
+
 import big { Integer }
 import vectors { Vec2 }
 
@@ -50,7 +52,9 @@ pub fn beats(seed: Seed, a: Seed, b: Seed, c: Seed) -> Bool {
 fn slow_beats(seed: Seed, trio: [Seed; 3]) -> Bool {
   // Multiplying a weight by this 1 scales it twice, as a squared distance is.
   var numbers: List<F64> = [1.0]
-  for each in [seed, trio[0], trio[1], trio[2]] {
+  for at, each in [seed, trio[0], trio[1], trio[2]] {
+    invariant numbers.size == 1 + 3 * at
+
     numbers.extend([each.position.x, each.position.y, each.weight])
   }
 
@@ -74,6 +78,8 @@ fn cross(ax: Integer, ay: Integer, bx: Integer, by: Integer) -> Integer {
 
 // Multiplies all of the numbers by one power of two, which is large enough to make them whole.
 fn whole_numbers(numbers: [F64]) -> List<Integer> {
+  claim result.size == numbers.size
+
   var lowest = 0
   for number in numbers { lowest = min(lowest, number.frexp().1) }
 

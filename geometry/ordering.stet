@@ -1,7 +1,12 @@
 // Orders in which to visit points, so that each step is short. They only affect speed and rounding.
 
+must only panic explicitly
+
 import splitmix
 import ./exact { Point }
+
+// The distance along a curve with more levels than this wouldn't fit in an Int.
+const max_levels = 31
 
 // Returns the points' indexes in the order that a Hilbert curve passes them. The curve is drawn
 // over the ranks of their coordinates, so that it also finds its way through tight clusters.
@@ -10,10 +15,14 @@ pub fn along_curve(points: [Point]) -> List<Size> {
 
   columns = ranks(points.map(point => (point.x, point.y)))
   rows = ranks(points.map(point => (point.y, point.x)))
-  var side = 1
-  while side < points.size { side *= 2 }
+  var levels = 0
+  while (1 << levels) < points.size {
+    invariant 0 <= levels <= 56
 
-  distances = List.filled_by(points.size, i => hilbert_distance(columns[i], rows[i], side))
+    levels += 1
+  }
+
+  distances = List.filled_by(points.size, i => hilbert_distance(columns[i], rows[i], levels))
   var order = indexes(points.size)
   order.sort_by_int(i => distances[i])
   order
@@ -42,34 +51,36 @@ pub spec fn is_rising(list: [Size]) -> Bool {
   }
 }
 
-fn ranks(keys: [(F64, F64)]) -> List<Int> {
-  var order = indexes(keys.size), found = List.filled(keys.size, 0)
+fn ranks(keys: [(F64, F64)]) -> List<Size> {
+  claim result.size == keys.size
+
+  var order = indexes(keys.size), found = List<Size>.filled(keys.size, 0)
   order.sort_by(i => keys[i])
   for rank, i in order { found[i] = rank }
   found
 }
 
-// The side has to be a power of two.
-fn hilbert_distance(column: Int, row: Int, side: Int) -> Int {
-  var x = column, y = row, half = side / 2, distance = 0
-  while half > 0 {
-    decreases half
+// The curve fills a square whose side is 2^levels. Beyond `max_levels`, nearby points tie.
+fn hilbert_distance(column: Size, row: Size, levels: Int) -> Int {
+  require 0 <= levels <= 56
+
+  var x = u64(column), y = u64(row), distance = 0
+  for depth in 0..min(levels, max_levels) {
+    invariant 0 <= distance < 1 << (2 * depth)
+
+    level = levels - 1 - depth
+    (is_right, is_high) = (((x >> level) & 1) == 1, ((y >> level) & 1) == 1)
 
     // Find the quadrant, and turn it to face the way that the whole square does.
-    if x < half and y < half {
-      (x, y) = (y, x)
-    } else if x < half {
-      y -= half
-      distance += half * half
-    } else if y >= half {
-      (x, y) = (x - half, y - half)
-      distance += 2 * half * half
+    distance *= 4
+    if is_high {
+      distance += if is_right { 2 } else { 1 }
+    } else if is_right {
+      (x, y) = (~y, ~x)
+      distance += 3
     } else {
-      (x, y) = (half - 1 - y, 2 * half - 1 - x)
-      distance += 3 * half * half
+      (x, y) = (y, x)
     }
-
-    half /= 2
   }
 
   distance

@@ -1,5 +1,7 @@
 // Convex polygons. Each is a list of corners in counterclockwise order, and may be empty.
 
+must only panic explicitly
+
 import ./exact { Point, turn }
 
 pub fn area(corners: [Point]) -> F64 {
@@ -64,10 +66,12 @@ pub fn is_sliver(corners: [Point], resolution: F64) -> Bool {
 // Returns the smallest convex polygon around the points, starting at its leftmost corner. It turns
 // left at every corner, so it's empty if the points are all on one line.
 pub fn hull(take points: List<Point>) -> List<Point> {
+  claim every corner in result { is_among(corner, old points) }
+
   points.sort_with((a, b) => a.x < b.x or (a.x == b.x and a.y < b.y))
   var corners = List<Point>()
   for point in points { extend_chain(edit corners, 0, point) }
-  rightmost = corners.size - 1
+  rightmost = max(corners.size - 1, 0)
   for point in reverse points[..max(points.size - 1, 0)] {
     extend_chain(edit corners, rightmost, point)
   }
@@ -76,8 +80,14 @@ pub fn hull(take points: List<Point>) -> List<Point> {
   if corners.size < 3 { [] } else { corners }
 }
 
+pub spec fn is_among(point: Point, points: [Point]) -> Bool {
+  any other in points { identical(other, point) }
+}
+
 // Adds a point to the chain that begins at `start`, and drops the corners that it makes needless.
-fn extend_chain(edit corners: List<Point>, start: Int, point: Point) {
+fn extend_chain(edit corners: List<Point>, start: Size, point: Point) {
+  claim every corner in corners { identical(corner, point) or is_among(corner, old corners) }
+
   while corners.size - start >= 2 {
     decreases corners.size
 
