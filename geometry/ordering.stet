@@ -31,6 +31,8 @@ pub fn along_curve(points: [Point]) -> List<Size> {
 // Returns the indexes below `count` in rounds. Each round is in rising order, and is a random
 // sample about twice as large as the one before. The result is the same on every call.
 pub fn coarse_to_fine(count: Size) -> List<Size> {
+  claim result.size == count and are_distinct_indexes(result, count)
+
   var order = indexes(count)
   order.sort_by_int(i => -Int(splitmix.mix(u64(i)).trailing_zeros()))
   order

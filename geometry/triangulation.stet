@@ -2,6 +2,8 @@
 // triangulation of the seeds. It's built by Bowyer and Watson's method, with exact tests, so ties
 // can't leave it inconsistent.
 
+must only panic explicitly
+
 import vectors { vec2 }
 import ./exact { Point, Seed, beats, turn }
 import ./ordering
@@ -24,9 +26,27 @@ pub type Triangulation {
   rim: List<Side> = [],
   triangle_from: List<Size>,
 }
+  // Every index is that of a seed or a triangle.
+  claim every triangle in @triangles { triangle.is_within(@seeds.size, @triangles.size) }
+  claim every side in @rim { side.is_within(@seeds.size, @triangles.size) }
+  claim @newest < @triangles.size and every at in @vacant { at < @triangles.size }
+  claim @triangle_from.size == @seeds.size and every at in @triangle_from { at < @triangles.size }
+
+spec fn Triangle.is_within(self, seeds: Int, triangles: Int) -> Bool {
+  every k in 0..3 {
+    @corners[k] < seeds and if @across[k] is some(other) { other < triangles }
+  }
+}
+
+spec fn Side.is_within(self, seeds: Int, triangles: Int) -> Bool {
+  @from < seeds and @to < seeds and if @outside is some(other) { other < triangles }
+}
 
 // It's fastest if the seeds are in `along_curve` order. Only one at each position is kept.
 pub fn Triangulation.new(seeds: [Seed], region: [Point]) -> Triangulation {
+  require not region.is_empty()
+  claim result.seeds.size == seeds.size + 3
+
   count = seeds.size
   var mesh = Triangulation {
     seeds: seeds + surrounding(seeds, region),
@@ -41,6 +61,10 @@ pub fn Triangulation.new(seeds: [Seed], region: [Point]) -> Triangulation {
 // Returns, for each seed, those whose cells border its own in the whole plane. A seed that has none
 // wins nothing.
 pub fn Triangulation.rivals(self) -> List<List<Size>> {
+  claim result.size == @seeds.size and every list in result {
+    every rival in list { rival < @seeds.size }
+  }
+
   var lists = List.filled(@seeds.size, List<Size>())
   for triangle in @triangles {
     if not triangle.is_live { continue }
@@ -54,6 +78,9 @@ pub fn Triangulation.rivals(self) -> List<List<Size>> {
 
 // These are no heavier than the heaviest seed, and are farther than it from all of the region.
 fn surrounding(seeds: [Seed], region: [Point]) -> List<Seed> {
+  require not region.is_empty()
+  claim result.size == 3
+
   weight = seeds.map(seed => seed.weight).max() else 0.0
   (low, high) = polygons.bounds(seeds.map(seed => seed.position) + region)
   reach = 8.0 * (high - low).length()
@@ -62,6 +89,8 @@ fn surrounding(seeds: [Seed], region: [Point]) -> List<Seed> {
 }
 
 fn Triangulation.insert(edit self, seed: Size) {
+  require seed < @seeds.size
+
   start = @locate(@seeds[seed].position)
   if @is_beaten(start, seed) {
     @dig_hole(start, seed)
@@ -72,6 +101,8 @@ fn Triangulation.insert(edit self, seed: Size) {
 // Walks to a triangle that holds the point. In a regular triangulation, the walk can't go in a
 // circle.
 fn Triangulation.locate(self, point: Point) -> Size {
+  claim result < @triangles.size
+
   var at = @newest
   for _ in 0..@triangles.size {
     side = @side_facing(at, point) else return at
@@ -82,6 +113,8 @@ fn Triangulation.locate(self, point: Point) -> Size {
 }
 
 fn Triangulation.side_facing(self, triangle: Size, point: Point) -> Int? {
+  require triangle < @triangles.size
+
   corners = @triangles[triangle].corners
   for k in 0..3 {
     from = @seeds[corners[k]].position
@@ -93,6 +126,8 @@ fn Triangulation.side_facing(self, triangle: Size, point: Point) -> Int? {
 }
 
 fn Triangulation.is_beaten(self, triangle: Size, seed: Size) -> Bool {
+  require triangle < @triangles.size and seed < @seeds.size
+
   corners = @triangles[triangle].corners
   beats(@seeds[seed], @seeds[corners[0]], @seeds[corners[1]], @seeds[corners[2]])
 }
@@ -100,13 +135,20 @@ fn Triangulation.is_beaten(self, triangle: Size, seed: Size) -> Bool {
 // Removes the triangles that the seed beats, and lists the sides of the hole in `rim`. Any seed
 // that was wholly inside the hole has lost its cell.
 fn Triangulation.dig_hole(edit self, start: Size, seed: Size) {
+  require start < @triangles.size and seed < @seeds.size
+
   @rim.clear()
   var done = @vacant.size
   @remove(start)
   while done < @vacant.size {
+    decreases @live_count() + @vacant.size - done
+
+    spec unseen = @live_count() + @vacant.size
     triangle = @triangles[@vacant[done]]
     done += 1
     for k in 0..3 {
+      invariant @live_count() + @vacant.size == unseen
+
       outside = triangle.across[k]
       if outside is some(other) and not @triangles[other].is_live { continue }
       if outside is some(other) and @is_beaten(other, seed) {
@@ -118,13 +160,19 @@ fn Triangulation.dig_hole(edit self, start: Size, seed: Size) {
   }
 }
 
+spec fn Triangulation.live_count(self) -> Int { @triangles.count(triangle => triangle.is_live) }
+
 fn Triangulation.remove(edit self, triangle: Size) {
+  require triangle < @triangles.size
+
   @triangles[triangle].is_live = false
   @vacant.push(triangle)
 }
 
 // Joins each side of the hole to the seed.
 fn Triangulation.fill_hole(edit self, seed: Size) {
+  require seed < @seeds.size
+
   for side in @rim {
     triangle = Triangle { corners: [side.from, side.to, seed], across: [side.outside, none, none] }
     @newest = @vacant.pop() else @triangles.size
