@@ -1,7 +1,5 @@
 // The convex region that's divided into cells.
 
-must only panic explicitly
-
 import vectors { vec2 }
 import ./geometry/exact { Point }
 import ./geometry/polygons

@@ -3,6 +3,9 @@
 
 pub module
 
+must only panic explicitly
+must terminate
+
 import math
 import ./boundary as boundaries
 import ./diagram
@@ -213,12 +216,12 @@ pub fn fit(boundary: Boundary, targets: [Target], options: FitOptions = FitOptio
   fractions = fractions_of_total(targets.map(target => target.share))
   goal = Goal { boundary, targets: members.map(i => fractions[i]), tolerance: options.tolerance }
   var trial = start.cold(goal, members.map(i => targets[i].position))
-  var steps = 0
+  var steps: Size = 0
   for round in 0..options.centering_rounds {
     invariant trial.seeds.size == members.size and 0 <= steps <= round * options.max_steps
     invariant round > 0 or are_at(trial.seeds, members.map(i => targets[i].position))
 
-    steps += centering.round(edit trial, goal, options.max_steps)
+    steps = total_steps(steps, centering.round(edit trial, goal, options.max_steps))
   }
 
   last_steps = newton.tune(edit trial, goal, options.max_steps)
@@ -228,7 +231,7 @@ pub fn fit(boundary: Boundary, targets: [Target], options: FitOptions = FitOptio
     List.filled_by(targets.size, i => target_area(boundary, targets[i].share, fractions[i]))
   prove every i, target in targets { target.share > 0.0 or identical(target_areas[i], 0.0) }
   area_errors = List.filled_by(cells.size, i => cells[i].area() - target_areas[i])
-  layout = Layout { cells, target_areas, area_errors, steps: steps + last_steps }
+  layout = Layout { cells, target_areas, area_errors, steps: total_steps(steps, last_steps) }
   prove every cell in layout.cells {
     if (cell.area() - 0.0).abs() <= options.tolerance * 0.0 { not cell.area() > 0.0 }
   } by {
@@ -239,7 +242,13 @@ pub fn fit(boundary: Boundary, targets: [Target], options: FitOptions = FitOptio
   if last_steps < options.max_steps { :stalled(layout) } else { :out_of_steps(layout) }
 }
 
+fn total_steps(earlier: Size, later: Size) -> Size {
+  Size.of(earlier + later) else panic("no fit runs long enough to take 2^56 steps")
+}
+
 fn Layout.is_within(self, tolerance: F64) -> Bool {
+  require @area_errors.size == @target_areas.size
+
   for i, error in @area_errors {
     if not (error.abs() <= tolerance * @target_areas[i]) { return false }
   }
@@ -312,8 +321,10 @@ fn position_key(position: Point) -> (u64, u64) {
 }
 
 fn fractions_of_total(shares: [F64]) -> List<F64> {
+  require not shares.is_empty()
+
   // The plain total could overflow.
-  largest = shares.max() else panic("the targets have been checked")
+  largest = shares.max() else never
   scaled = shares.map(share => share / largest)
   total = math.exact_sum(scaled)
   scaled.map(share => share / total)

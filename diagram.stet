@@ -1,7 +1,5 @@
 // The power diagram of some seeds, cut to a boundary.
 
-must only panic explicitly
-
 import ./boundary { Boundary }
 import ./geometry/borders { Border }
 import ./geometry/exact { Point, Seed }

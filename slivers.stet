@@ -1,7 +1,5 @@
 // Chooses the seeds that lose their cells, because those are too thin to tell from rounding.
 
-must only panic explicitly
-
 import ./boundary { Boundary }
 import ./diagram { Diagram }
 import ./geometry/exact { Point, Seed }

@@ -11,6 +11,7 @@ const rough_tolerance = 0.01
 // Tunes the weights roughly, and then moves each site to its cell's center. The areas need tuning
 // again afterward. Returns the number of steps that the tuning took.
 pub fn round(edit trial: Trial, goal: Goal, max_steps: Size) -> Size {
+  require goal.targets.size == trial.seeds.size
   claim result <= max_steps and trial.seeds.size == old trial.seeds.size
 
   steps = newton.tune(edit trial, Goal { ..goal, tolerance: rough_tolerance }, max_steps)

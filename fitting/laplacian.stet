@@ -13,10 +13,15 @@ const max_rounds = 200
 // The flow from a to b is the conductance times the difference of their levels.
 pub data Link { a: Size, b: Size, conductance: F64 }
 
+pub spec fn are_within(links: [Link], count: Int) -> Bool {
+  every link in links { link.a < count and link.b < count }
+}
+
 // Returns levels at which each node's outflow is within its allowance of the wanted one, or as near
 // as rounding lets them get. The graph should be connected, and the outflows should add up to 0.
 pub fn solve(links: [Link], outflows: [F64], allowances: [F64]) -> List<F64> {
   require allowances.size == outflows.size
+  proved require are_within(links, outflows.size)
   claim result.size == outflows.size
 
   count = outflows.size
@@ -51,6 +56,8 @@ pub fn solve(links: [Link], outflows: [F64], allowances: [F64]) -> List<F64> {
 }
 
 fn outflows_at(links: [Link], levels: [F64]) -> List<F64> {
+  proved require are_within(links, levels.size)
+
   var flows = List.filled(levels.size, 0.0)
   for link in links {
     flow = link.conductance * (levels[link.a] - levels[link.b])
@@ -67,17 +74,24 @@ type Arm { to: Size, conductance: F64 }
 // An eliminated node. Its arms are `arms[start..end]`, and their conductances add up to the total.
 type Pivot { node: Size, total: F64, start: Size, end: Size }
 
-type Factor { pivots: List<Pivot>, arms: List<Arm> }
+type Factor { count: Size, pivots: List<Pivot>, arms: List<Arm> }
+  claim every pivot in @pivots {
+    pivot.node < @count and pivot.start <= pivot.end <= @arms.size
+  }
+  claim every arm in @arms { arm.to < @count }
 
 // Eliminating a node should link each pair of its neighbors. A random tree among them does about
 // the same, and keeps the graph sparse.
 fn Factor.new(count: Size, links: [Link]) -> Factor {
+  proved require are_within(links, count)
+  claim result.count == count
+
   order = ordering.coarse_to_fine(count).reversed()
   var graph = Graph { turns: List.filled(count, 0), arms: List.filled(count, List<Arm>()) }
   for turn, node in order { graph.turns[node] = turn }
   for link in links { graph.link(link.a, link.b, link.conductance) }
 
-  var factor = Factor { pivots: [], arms: [] }, rng = random.new(0), sums = List<F64>()
+  var factor = Factor { count, pivots: [], arms: [] }, rng = random.new(0), sums = List<F64>()
   for node in order {
     arms = merged(replace(edit graph.arms[node], []))
     var total = 0.0
@@ -103,6 +117,8 @@ fn Factor.new(count: Size, links: [Link]) -> Factor {
 
 // Returns rough levels for the outflows. The last node has no arms, and its level is 0.
 fn Factor.solve(self, outflows: [F64]) -> List<F64> {
+  require outflows.size == @count
+
   var values = copy outflows
   for pivot in @pivots {
     level = if pivot.total > 0.0 { values[pivot.node] / pivot.total } else { 0.0 }
@@ -121,14 +137,24 @@ fn Factor.solve(self, outflows: [F64]) -> List<F64> {
 
 // The links that remain during elimination, and when each node's turn comes.
 type Graph { turns: List<Int>, arms: List<List<Arm>> }
+  claim @arms.size == @turns.size
+  claim every list in @arms {
+    every arm in list { arm.to < @turns.size }
+  }
 
 fn Graph.link(edit self, a: Size, b: Size, conductance: F64) {
+  require a < @turns.size and b < @turns.size
+
   (first, second) = if @turns[a] < @turns[b] { (a, b) } else { (b, a) }
   @arms[first].push(Arm { to: second, conductance })
 }
 
 // Joins the arms that lead to the same node, and puts the strongest first.
 fn merged(take arms: List<Arm>) -> List<Arm> {
+  claim every arm in result {
+    any given in old arms { given.to == arm.to }
+  }
+
   arms.sort_with((a, b) => a.to < b.to)
   var kept = 0
   for at in 0..arms.size {

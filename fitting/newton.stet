@@ -8,8 +8,10 @@ import ../geometry/exact { Point, Seed }
 import ../geometry/polygons
 import ./laplacian { Link }
 
-// A step this much shorter than Newton's changes nothing that a float can hold.
-const shortest_stride = 1e-16
+// Newton's step changes nothing that a float can hold once it's halved more often than this.
+const max_halvings = 53
+
+type Halvings = Int where 0 <= it <= max_halvings
 
 // The part of the area that's shared evenly while the cells find their places.
 const padding = 0.3
@@ -47,6 +49,8 @@ pub fn Trial.has_every_cell(self) -> Bool { @areas.all(area => area > 0.0) }
 // The sum of the squares of the errors. It leaves out half of each cell's tolerance, or rounding in
 // the large cells would hide all progress in the tiny ones.
 pub fn Trial.misfit(self, goal: Goal) -> F64 {
+  require goal.targets.size == @seeds.size
+
   var sum = 0.0
   for i, target in goal.targets {
     sum += max((@areas[i] - target).abs() - target * goal.tolerance / 2.0, 0.0).powi(2)
@@ -56,6 +60,8 @@ pub fn Trial.misfit(self, goal: Goal) -> F64 {
 }
 
 fn Trial.worst_error(self, goal: Goal) -> F64 {
+  require goal.targets.size == @seeds.size
+
   var worst = 0.0
   for i, target in goal.targets { worst = max(worst, (@areas[i] - target).abs() / target) }
   worst
@@ -64,6 +70,7 @@ fn Trial.worst_error(self, goal: Goal) -> F64 {
 // Improves the trial until it meets the goal, no step helps, or it has taken `max_steps`. Returns
 // the number of steps that it took.
 pub fn tune(edit trial: Trial, goal: Goal, max_steps: Size) -> Size {
+  require goal.targets.size == trial.seeds.size
   claim result <= max_steps and are_unmoved(trial.seeds, old trial.seeds)
 
   if not trial.has_every_cell() or trial.worst_error(goal) <= goal.tolerance { return 0 }
@@ -83,29 +90,31 @@ pub fn tune(edit trial: Trial, goal: Goal, max_steps: Size) -> Size {
 }
 
 fn approach(edit trial: Trial, goal: Goal, max_steps: Size) -> Size {
+  require goal.targets.size == trial.seeds.size
   claim result <= max_steps and are_unmoved(trial.seeds, old trial.seeds)
 
-  var stride = 1.0
+  var halvings: Halvings = 0
   for steps in 0..max_steps {
     invariant are_unmoved(trial.seeds, old trial.seeds)
 
     if trial.worst_error(goal) <= goal.tolerance { return steps }
 
     // A stride that was just needed is a good guess at the next one.
-    stride = step(edit trial, goal, min(2.0 * stride, 1.0)) else return steps
+    halvings = step(edit trial, goal, max(halvings - 1, 0)) else return steps
   }
 
   max_steps
 }
 
-// Moves the weights by the longest stride that helps, and returns it.
-fn step(edit trial: Trial, goal: Goal, longest: F64) -> F64? {
+// Moves the weights by the longest stride that helps, and returns how often Newton's was halved.
+fn step(edit trial: Trial, goal: Goal, fewest: Halvings) -> Halvings? {
+  require goal.targets.size == trial.seeds.size
   claim are_unmoved(trial.seeds, old trial.seeds)
 
   changes = newton_changes(trial, goal)
   misfit = trial.misfit(goal)
-  var stride = longest
-  while stride >= shortest_stride {
+  for halvings in fewest..=max_halvings {
+    stride = 1.0.ldexp(-halvings)
     seeds = List.filled_by(changes.size, i => {
       Seed { ..trial.seeds[i], weight: trial.seeds[i].weight + stride * changes[i] }
     })
@@ -114,10 +123,8 @@ fn step(edit trial: Trial, goal: Goal, longest: F64) -> F64? {
     next = Trial(goal.boundary, seeds)
     if keeps_cells(trial, next, goal) and next.misfit(goal) < (1.0 - stride / 2.0) * misfit {
       trial = next
-      return stride
+      return halvings
     }
-
-    stride /= 2.0
   }
 
   none
@@ -125,6 +132,8 @@ fn step(edit trial: Trial, goal: Goal, longest: F64) -> F64? {
 
 // A cell that all but vanished would make the steps after it very short.
 fn keeps_cells(before: Trial, after: Trial, goal: Goal) -> Bool {
+  require goal.targets.size == before.seeds.size == after.seeds.size
+
   for i, target in goal.targets {
     if after.areas[i] <= 0.1 * min(before.areas[i], target) { return false }
   }
@@ -134,6 +143,8 @@ fn keeps_cells(before: Trial, after: Trial, goal: Goal) -> Bool {
 
 // Returns the changes of weight that would meet the targets, if areas were linear in the weights.
 fn newton_changes(trial: Trial, goal: Goal) -> List<F64> {
+  require goal.targets.size == trial.seeds.size
+
   // A unit of weight moves a border by 1 / (2 * distance), and it sweeps that times its length.
   links = trial.diagram.contacts.map(contact => {
     gap = trial.seeds[contact.a].position - trial.seeds[contact.b].position

@@ -7,6 +7,7 @@ import ./newton { Goal, Trial, are_at }
 
 // Returns a trial in which every cell has some area, unless rounding prevents it.
 pub fn cold(goal: Goal, positions: [Point]) -> Trial {
+  require goal.targets.size == positions.size
   claim are_at(result.seeds, positions)
 
   plain = Trial(goal.boundary, positions.map(position => Seed { position, weight: 0.0 }))
@@ -17,6 +18,7 @@ pub fn cold(goal: Goal, positions: [Point]) -> Trial {
 // The same, for seeds that have just moved to their cells' centers. Their old weights are nearly
 // right, but may squeeze out a small cell, so they're scaled down until none is lost.
 pub fn warm(goal: Goal, seeds: [Seed]) -> Trial {
+  require goal.targets.size == seeds.size
   claim result.seeds.size == seeds.size
 
   for scale in [1.0, 0.9, 0.5] {
@@ -28,6 +30,8 @@ pub fn warm(goal: Goal, seeds: [Seed]) -> Trial {
 }
 
 fn better(goal: Goal, take a: Trial, take b: Trial) -> Trial {
+  require goal.targets.size == a.seeds.size == b.seeds.size
+
   if a.has_every_cell() != b.has_every_cell() {
     return if a.has_every_cell() { a } else { b }
   }
@@ -38,7 +42,9 @@ fn better(goal: Goal, take a: Trial, take b: Trial) -> Trial {
 // Returns seeds with the cells that unweighted sites would have, if they were all moved and scaled
 // to just fit inside the boundary. Each such site is in its own cell, so none is empty.
 fn spread_out(boundary: Boundary, positions: [Point]) -> List<Seed> {
-  center = polygons.center(boundary.corners) else panic("a boundary has an area")
+  require not positions.is_empty()
+
+  center = polygons.center(boundary.corners) else never
   (low, high) = polygons.bounds(positions)
   middle = (low + high) / 2.0
   extent = (high - low).max_abs_component()

@@ -1,7 +1,5 @@
 // The straight border between two seeds, where their powers are equal.
 
-must only panic explicitly
-
 import math { ExactSum }
 import ./exact { Point, Seed }
 

@@ -1,8 +1,6 @@
 // Geometric tests whose answers rounding can't change. Each tries floats first, and falls back on
 // big integers when the result is too close to zero to trust. Every input has to be finite.
 
-must only panic explicitly
-
 import big { Integer }
 import vectors { Vec2 }
 

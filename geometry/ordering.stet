@@ -1,7 +1,5 @@
 // Orders in which to visit points, so that each step is short. They only affect speed and rounding.
 
-must only panic explicitly
-
 import splitmix
 import ./exact { Point }
 

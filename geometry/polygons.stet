@@ -1,7 +1,5 @@
 // Convex polygons. Each is a list of corners in counterclockwise order, and may be empty.
 
-must only panic explicitly
-
 import ./exact { Point, turn }
 
 pub fn area(corners: [Point]) -> F64 {
@@ -17,6 +15,8 @@ pub fn area(corners: [Point]) -> F64 {
 
 // Returns the center of the polygon's area, or none if it has no area.
 pub fn center(corners: [Point]) -> Point? {
+  claim (result is none) == (corners.size < 3 or area(corners) <= 0.0)
+
   total = area(corners)
   if corners.size < 3 or total <= 0.0 { return none }
 

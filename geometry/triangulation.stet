@@ -2,8 +2,6 @@
 // triangulation of the seeds. It's built by Bowyer and Watson's method, with exact tests, so ties
 // can't leave it inconsistent.
 
-must only panic explicitly
-
 import vectors { vec2 }
 import ./exact { Point, Seed, beats, turn }
 import ./ordering
