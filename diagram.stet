@@ -146,7 +146,7 @@ pub fn without_slivers(boundary: Boundary, seeds: [Seed]) -> Diagram {
     decreases members.size
 
     kept = slivers.survivors(boundary, members.map(i => seeds[i]), diagram.polygons)
-    if kept.size == members.size { break }
+    if kept.size >= members.size { break }
     members = kept.map(at => members[at])
     diagram = Diagram(boundary, members.map(i => seeds[i]))
   }

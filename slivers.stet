@@ -37,6 +37,8 @@ pub fn survivors(boundary: Boundary, seeds: [Seed], cells: [List<Point>]) -> Lis
 
     if waiting.is_empty() { return ordering.indexes(seeds.size).filter(i => is_kept[i]) }
 
+    if waiting.size >= open.size { never }
+
     // The other seeds don't shape any sliver, so leaving them out only saves time.
     open = waiting
     nearby = open.map(i => seeds[i])

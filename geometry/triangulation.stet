@@ -138,14 +138,18 @@ fn Triangulation.dig_hole(edit self, start: Size, seed: Size) {
   @rim.clear()
   var done = @vacant.size
   @remove(start)
-  while done < @vacant.size {
-    decreases @live_count() + @vacant.size - done
 
-    spec unseen = @live_count() + @vacant.size
+  // No triangle is removed twice.
+  limit = @vacant.size + @triangles.size
+  while done < @vacant.size {
+    invariant @live_count() + @vacant.size <= limit
+    decreases limit - done
+
+    if done >= limit { never }
     triangle = @triangles[@vacant[done]]
     done += 1
     for k in 0..3 {
-      invariant @live_count() + @vacant.size == unseen
+      invariant @live_count() + @vacant.size <= limit
 
       outside = triangle.across[k]
       if outside is some(other) and not @triangles[other].is_live { continue }
