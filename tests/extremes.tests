@@ -1,7 +1,7 @@
 // Numbers of any size, and sites that only rounding tells apart.
 
 import random { Rng }
-import ../cells { Boundary, FitOptions, Point, Site, Target, divide, fit }
+import ../cells { Boundary, FitOptions, Point, Site, Target, divide, fit, relax }
 import ./rules { Shape, expect_power_diagram, point, shoelace_area }
 
 // Returns a number that's on, or very near, a small whole number, or else one of any size.
@@ -65,5 +65,45 @@ test "any cell can be the boundary of another division" (shape: Shape, seed: u32
     List.filled_by(1 + rng.below(25), i => Site { label: "{i}", position: awkward_point(edit rng) })
   for cell in divide(shape.boundary(), sites) {
     if not cell.is_empty() { expect Boundary(cell.corners).corners == cell.corners }
+  }
+}
+
+// Returns a number up to the limit, which is often the limit itself or about the size of the unit.
+fn any_number(edit rng: Rng, unit: F64, limit: F64) -> F64 {
+  size = match rng.below(6) {
+    0 => limit
+    1 => limit.pow(rng.float())
+    2 => 5e-324.pow(rng.float())
+    else => min(awkward_number(edit rng).abs() * unit, limit)
+  }
+
+  if rng.chance(0.3) { -size } else { size }
+}
+
+// The panics that aren't proved away would come from a number that overflows, or from a broken
+// triangulation. So the boundary, the positions, the weights and the shares all go to their limits.
+test "numbers at the limits obey the rules" (shape: Shape, seed: u32) {
+  var rng = random.new(seed)
+  unit = [2e-100, 2.5e99, 10.0.powi(rng.between(-99, 99))][rng.below(3)]
+  boundary = Boundary(shape.boundary().corners.map(corner => corner * unit))
+  var sites = List<Site>(), targets = List<Target>()
+  for i in 0..1 + rng.below(7) {
+    position = point(any_number(edit rng, unit, 1e100), any_number(edit rng, unit, 1e100))
+    weight = if rng.chance(0.5) { 0.0 } else { any_number(edit rng, unit * unit, F64.max_value()) }
+    sites.push(Site { label: "{i}", position, weight })
+
+    share = if i == 0 { 1.0 } else { any_number(edit rng, 1.0, F64.max_value()).abs() }
+    if targets.all(target => target.position != position) {
+      targets.push(Target { label: "{i}", position, share })
+    }
+  }
+
+  options = FitOptions { max_steps: 10, centering_rounds: rng.below(3) }
+  for found in [
+    relax(boundary, sites, rng.below(3)),
+    fit(boundary, targets, options).layout().cells,
+  ] {
+    expect_power_diagram(boundary, found)
+    expect divide(boundary, found.map(cell => cell.site)) == found
   }
 }
