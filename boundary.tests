@@ -52,6 +52,13 @@ test "a boundary needs an area" {
   expect Boundary.rectangle(1e-170, 1e-170) fails :no_area
 }
 
+test "a boundary is accepted as soon as it's wide enough and large enough" {
+  expect Boundary.rectangle(1.0, 0.9e-14) fails :no_area
+  expect Boundary.rectangle(1.0, 1.1e-14) succeeds
+  expect Boundary.rectangle(1e-100, 0.9e-100) fails :no_area
+  expect Boundary.rectangle(1e-100, 1.1e-100) succeeds
+}
+
 test "a corner that's out of range is named" {
   expect Boundary.rectangle(1.0, each(F64.nan(), F64.infinity(), -2e100)) fails :bad_corner(2)
 }

@@ -36,3 +36,10 @@ test "a polygon holds the points that are left of all its sides" (pairs: List<(u
     expect holds(corners, point) == not sides.has(-1)
   }
 }
+
+test "corners become one only if they're within the resolution" {
+  gap = each(0.009, 0.011)
+  outline = [vec2(0.0, 0.0), vec2(1.0, 0.0), vec2(1.0, gap), vec2(0.5, 1.0), vec2(0.0, gap)]
+  expect tidy(outline, 0.01)
+    == if gap < 0.01 { [outline[0], outline[1], outline[3]] } else { outline[..] }
+}

@@ -76,6 +76,29 @@ test "a share of zero gets an empty cell, even on top of another site" {
   expect outcome.layout().cells.map(cell => cell.is_empty()) == [true, false, true, false]
 }
 
+// A distant site is so heavy that the near one's weight is far below 0.
+test "a share of zero gets an empty cell, even where the others' claims are weakest" {
+  sharing = each(
+    [target(0.0, 0.0)][..],
+    [target(0.0, 0.0), target(1000.0, 0.0)],
+    [target(0.0, 0.0), target(-1000.0, 0.0)],
+  )
+
+  targets = sharing + square().corners.map(corner => target(corner.x, corner.y, 0.0))
+  expect_fitted(square(), targets, FitOptions {}, fit(square(), targets))
+}
+
+test "the steps that are reported are exactly those that were needed" (shape: Shape, seed: u32) {
+  var rng = random.new(seed)
+  targets = scattered(edit rng)
+  outcome = fit(shape.boundary(), targets)
+  steps = outcome.layout().steps
+  expect fit(shape.boundary(), targets, FitOptions { max_steps: steps }) == outcome
+  if steps > 0 {
+    expect fit(shape.boundary(), targets, FitOptions { max_steps: steps - 1 }) is :out_of_steps(_)
+  }
+}
+
 test "running out of steps isn't a success, and the errors are reported" {
   targets = [target(1.0, 1.0, 1.0), target(3.0, 1.0, 50.0), target(2.0, 3.0, 7.0)]
   max_steps = each(0, 1, 2)
@@ -92,6 +115,12 @@ test "a tolerance that floats can't meet stalls soon, and close by" {
   targets = ring(12, point(2.0, 2.0), 1.0).map(at => target(at.x, at.y, at.x))
   :stalled(layout) = fit(square(), targets, FitOptions { tolerance: 0.0 }) else panic("wrong case")
   expect layout.steps < 50 and layout.area_errors.all(error => error.abs() < 1e-12)
+}
+
+test "a fit that stalls says so, however many steps its centering took" {
+  targets = ring(12, point(2.0, 2.0), 1.0).map(at => target(at.x, at.y, at.x))
+  options = FitOptions { tolerance: 0.0, max_steps: 20, centering_rounds: 40 }
+  expect fit(square(), targets, options) is :stalled(layout) and layout.steps > options.max_steps
 }
 
 test "a share that's too small to draw isn't a success, but the others are still met" {
@@ -130,3 +159,5 @@ test "bad targets are named" {
 
 expect "{SiteError.same_position(0, 2)}"
   == "sites 0 and 2 are at the same position, so only one can have a cell"
+
+expect FitOptions {} == FitOptions { tolerance: 1e-6, max_steps: 1000, centering_rounds: 0 }
