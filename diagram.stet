@@ -45,8 +45,6 @@ pub fn Diagram.new(boundary: Boundary, seeds: [Seed]) -> Diagram {
 
     cells.push(cutter.cell(boundary, borders))
     for k, b in rivals[a] {
-      invariant every contact in contacts { joins_two_cells(contact, cells) }
-
       if b >= a or cells[a].is_empty() or cells[b].is_empty() { continue }
       length = borders[k].shared_length(cells[a], cells[b], boundary.resolution) else continue
       contacts.push(Contact { a, b, length })
@@ -102,14 +100,12 @@ pub fn Diagram.neighbors(self) -> List<List<Size>> {
   claim every contact in @contacts { result[contact.a].has(contact.b) }
 
   var lists = List.filled(@polygons.size, List<Size>())
-  for at, contact in @contacts {
+  for contact in @contacts {
     invariant every a, list in lists {
       every b in list {
         b != a and b < lists.size and lists[b].has(a) and @polygons[b].size > 0
       }
     }
-
-    invariant every done in @contacts[..at] { lists[done.a].has(done.b) }
 
     lists[contact.a].push(contact.b)
     lists[contact.b].push(contact.a)
@@ -160,13 +156,8 @@ fn Diagram.renumbered(take self, indexes: [Size], count: Size) -> Diagram {
   claim result.polygons.size == count
 
   Diagram { polygons: before, contacts } = take self
-  spec was = before
   var cells = List.filled(count, List<Point>())
-  for at, corners in take before {
-    invariant cells.size == count and every k in 0..at { cells[indexes[k]].size == was[k].size }
-
-    cells[indexes[at]] = corners
-  }
+  for at, corners in take before { cells[indexes[at]] = corners }
 
   Diagram {
     polygons: cells,

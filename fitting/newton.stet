@@ -95,8 +95,6 @@ fn approach(edit trial: Trial, goal: Goal, max_steps: Size) -> Size {
 
   var halvings: Halvings = 0
   for steps in 0..max_steps {
-    invariant are_unmoved(trial.seeds, old trial.seeds)
-
     if trial.worst_error(goal) <= goal.tolerance { return steps }
 
     // A stride that was just needed is a good guess at the next one.

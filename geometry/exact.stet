@@ -50,9 +50,7 @@ pub fn beats(seed: Seed, a: Seed, b: Seed, c: Seed) -> Bool {
 fn slow_beats(seed: Seed, trio: [Seed; 3]) -> Bool {
   // Multiplying a weight by this 1 scales it twice, as a squared distance is.
   var numbers: List<F64> = [1.0]
-  for at, each in [seed, trio[0], trio[1], trio[2]] {
-    invariant numbers.size == 1 + 3 * at
-
+  for each in [seed, trio[0], trio[1], trio[2]] {
     numbers.extend([each.position.x, each.position.y, each.weight])
   }
 

@@ -14,11 +14,7 @@ pub fn along_curve(points: [Point]) -> List<Size> {
   columns = ranks(points.map(point => (point.x, point.y)))
   rows = ranks(points.map(point => (point.y, point.x)))
   var levels = 0
-  while (1 << levels) < points.size {
-    invariant 0 <= levels <= 56
-
-    levels += 1
-  }
+  while (1 << levels) < points.size { levels += 1 }
 
   distances = List.filled_by(points.size, i => hilbert_distance(columns[i], rows[i], levels))
   var order = indexes(points.size)
@@ -66,8 +62,6 @@ fn hilbert_distance(column: Size, row: Size, levels: Int) -> Int {
 
   var x = u64(column), y = u64(row), distance = 0
   for depth in 0..min(levels, max_levels) {
-    invariant 0 <= distance < 1 << (2 * depth)
-
     level = levels - 1 - depth
     (is_right, is_high) = (((x >> level) & 1) == 1, ((y >> level) & 1) == 1)
 

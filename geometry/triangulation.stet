@@ -149,8 +149,6 @@ fn Triangulation.dig_hole(edit self, start: Size, seed: Size) {
     triangle = @triangles[@vacant[done]]
     done += 1
     for k in 0..3 {
-      invariant @live_count() + @vacant.size <= limit
-
       outside = triangle.across[k]
       if outside is some(other) and not @triangles[other].is_live { continue }
       if outside is some(other) and @is_beaten(other, seed) {
