@@ -17,7 +17,9 @@ pub fn round(edit trial: Trial, goal: Goal, max_steps: Size) -> Size {
   steps = newton.tune(edit trial, Goal { ..goal, tolerance: rough_tolerance }, max_steps)
   moved = List.filled_by(trial.seeds.size, i => {
     seed = trial.seeds[i]
-    Seed { ..seed, position: polygons.center(trial.diagram.polygons[i]) else seed.position }
+    corners = trial.diagram.polygons[i]
+    if polygons.is_sliver(corners, goal.boundary.resolution) { return seed }
+    Seed { ..seed, position: polygons.center(corners) else seed.position }
   })
 
   trial = start.warm(goal, moved)
