@@ -37,6 +37,7 @@ pub fn survivors(boundary: Boundary, seeds: [Seed], cells: [List<Point>]) -> Lis
 
     if waiting.is_empty() { return ordering.indexes(seeds.size).filter(i => is_kept[i]) }
 
+    // This lets an importer's check, which reads no claims, see that the loop ends.
     if waiting.size >= open.size { never }
 
     // The other seeds don't shape any sliver, so leaving them out only saves time.

@@ -139,7 +139,7 @@ fn Triangulation.dig_hole(edit self, start: Size, seed: Size) {
   var done = @vacant.size
   @remove(start)
 
-  // No triangle is removed twice.
+  // No triangle is removed twice. The limit lets an importer's check see that the loop ends.
   limit = @vacant.size + @triangles.size
   while done < @vacant.size {
     invariant @live_count() + @vacant.size <= limit
