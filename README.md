@@ -62,19 +62,28 @@ Bad input fails with a `BoundaryError` or a `SiteError`. That's an outline that 
 On one core, `divide` takes about 3 seconds for a million scattered sites. `fit` takes about 0.1 seconds for 3,000 and 2 seconds for 50,000, or up to ten times that if they're tightly clustered and their shares are very uneven. A cell's cost grows with the square of its number of sides, so one with 30,000 neighbors takes a second.
 
 ## What's proved
-These hold for every call that returns.
+These hold for every call that returns. The proofs take Stet's own libraries as given.
 - Every site gets exactly one cell, in the caller's order and with its label.
-- Being neighbors is mutual, and every neighbor's index is that of a cell.
+- Being neighbors is mutual. A cell lists other cells, once each and in rising order. An empty cell lists none, and none lists it. Whether the right ones are listed is only tested.
 - `fit` says `:fitted` exactly when every cell's `area()` is within the tolerance of its entry in `target_areas`. That's checked on every call, from the corners that are returned. Each entry in `area_errors` is the difference of those two.
+- Each entry in `target_areas` is its share, over the total of the shares, times the area of the boundary's corners. It's 0 when the share is, and otherwise at least 2.2e-308. A success gives no area to a site whose share is 0. That's the formula as floats work it out, so how little it rounds is only tested, and so is the routine that measures an area.
+- `fit` leaves every site where it was if there's no centering, and never moves one whose share is 0. `relax` never changes a weight.
+- `relax` and `fit` do as many rounds as you ask for. What a round does is only tested.
+- The `steps` that a fit reports are at most `max_steps` for each position of the sites, and at least `max_steps` if it's `:out_of_steps`. That the count is true is only tested.
+- If `divide` accepts the sites that `relax` or `fit` returned, it gives exactly their cells. That it accepts them is only tested.
 - `divide`, `relax` and `fit` refuse the bad sites listed above, and no others.
+- A boundary's corners are some of those that you gave. `Boundary` fails with `:bad_corner` exactly when one isn't finite or is beyond 1e100.
+
+It's also proved that every call ends, and that no index, integer sum or conversion in this package's code can panic. That leaves running out of memory, a `Tolerance` that's out of range, and five calls of `panic`, whose conditions are checked at run time. Three would mean a broken triangulation, one a number that overflowed, and one a fit of 2^56 steps.
 
 ## What's only tested
-The geometry is tested against the definition, on scattered sites, lattices full of ties, and numbers of every size.
+The geometry is tested against the definition, on scattered sites, lattices full of ties, crowds of cells that are thinner than rounding, and numbers of every size. The tests allow a gap or an overlap up to ten times the resolution.
 - The cells are convex and cover the boundary without overlap, and each point goes to the right site, up to rounding.
 - Cells are neighbors when they share a border, and not otherwise.
-- `area()` and `center()` are right, and `target_areas` follow the shares.
-- Fits do succeed, and centering brings sites near their cells' centers.
-- Boundaries are checked correctly, and calls end without a panic.
+- `area()` and `center()` are right.
+- Fits do succeed, a share of 0 gets an empty cell, and centering brings sites near their cells' centers.
+- Convex outlines are accepted, and dented or crossed ones are refused. That's tried on generated outlines, and on every path of up to five different corners on a 3 by 3 grid.
+- No input reaches the first four of those panics.
 
 ## How it works
-diagram.stet clips each cell against its rivals in a regular triangulation, which geometry/ builds with exact tests. fitting/ tunes the weights by a damped Newton method.
+diagram.stet clips each cell against its rivals in a regular triangulation, which geometry/ builds with exact tests. slivers.stet chooses the cells that are too thin to keep. fitting/ tunes the weights by a damped Newton method.
