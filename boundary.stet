@@ -73,8 +73,8 @@ pub fn is_in_range(point: Point) -> Bool {
 
 // Whether the path goes once around its own hull, counterclockwise, and never leaves its sides.
 fn traces(path: [Point], hull: [Point], resolution: F64) -> Bool {
-  require hull.size >= 3
-  proved require path.has(hull[0])
+  // Testing this is cheap, and every importer would have to prove a `proved require` again.
+  require hull.size >= 3 and path.has(hull[0])
 
   start = path.find(hull[0]) else never
 

@@ -263,8 +263,8 @@ fn tuned_sites(
   members: [Size],
   seeds: [Seed],
 ) -> List<Site> {
-  proved require seeds.size == members.size and members.size > 0
-  proved require every i in members { i < targets.size }
+  require seeds.size == members.size and members.size > 0
+  require every i in members { i < targets.size }
   claim result.size == targets.size and every i, site in result {
     site.label == targets[i].label
       and (identical(site.position, targets[i].position)

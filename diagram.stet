@@ -147,24 +147,17 @@ pub fn without_slivers(boundary: Boundary, seeds: [Seed]) -> Diagram {
     diagram = Diagram(boundary, members.map(i => seeds[i]))
   }
 
-  diagram.renumbered(members, seeds.size)
-}
-
-// Moves each cell to its new index among `count` cells. The rest are empty.
-fn Diagram.renumbered(take self, indexes: [Size], count: Size) -> Diagram {
-  proved require indexes.size == @polygons.size and are_distinct_indexes(indexes, count)
-  claim result.polygons.size == count
-
-  Diagram { polygons: before, contacts } = take self
-  var cells = List.filled(count, List<Point>())
-  for at, corners in take before { cells[indexes[at]] = corners }
+  // Move each cell to its seed's index. The rest are empty.
+  Diagram { polygons: found, contacts } = take diagram
+  var cells = List.filled(seeds.size, List<Point>())
+  for at, corners in take found { cells[members[at]] = corners }
 
   Diagram {
     polygons: cells,
     contacts: contacts.map(contact => Contact {
       ..contact,
-      a: indexes[contact.a],
-      b: indexes[contact.b],
+      a: members[contact.a],
+      b: members[contact.b],
     }),
   }
 }

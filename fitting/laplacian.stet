@@ -13,15 +13,16 @@ const max_rounds = 200
 // The flow from a to b is the conductance times the difference of their levels.
 pub data Link { a: Size, b: Size, conductance: F64 }
 
-pub spec fn are_within(links: [Link], count: Int) -> Bool {
-  every link in links { link.a < count and link.b < count }
+// Testing this is cheap, and every importer would have to prove a `proved require` again.
+fn are_within(links: [Link], count: Int) -> Bool {
+  links.all(link => link.a < count and link.b < count)
 }
 
 // Returns levels at which each node's outflow is within its allowance of the wanted one, or as near
 // as rounding lets them get. The graph should be connected, and the outflows should add up to 0.
 pub fn solve(links: [Link], outflows: [F64], allowances: [F64]) -> List<F64> {
   require allowances.size == outflows.size
-  proved require are_within(links, outflows.size)
+  require are_within(links, outflows.size)
   claim result.size == outflows.size
 
   count = outflows.size
@@ -55,9 +56,7 @@ pub fn solve(links: [Link], outflows: [F64], allowances: [F64]) -> List<F64> {
   levels
 }
 
-fn outflows_at(links: [Link], levels: [F64]) -> List<F64> {
-  proved require are_within(links, levels.size)
-
+inline fn outflows_at(links: [Link], levels: [F64]) -> List<F64> {
   var flows = List.filled(levels.size, 0.0)
   for link in links {
     flow = link.conductance * (levels[link.a] - levels[link.b])
@@ -83,7 +82,7 @@ type Factor { count: Size, pivots: List<Pivot>, arms: List<Arm> }
 // Eliminating a node should link each pair of its neighbors. A random tree among them does about
 // the same, and keeps the graph sparse.
 fn Factor.new(count: Size, links: [Link]) -> Factor {
-  proved require are_within(links, count)
+  require are_within(links, count)
   claim result.count == count
 
   order = ordering.coarse_to_fine(count).reversed()
