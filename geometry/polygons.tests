@@ -1,3 +1,4 @@
+import random
 import vectors { vec2 }
 
 test "a small triangle far from the origin keeps its area" {
@@ -24,6 +25,19 @@ test "the center is that of the area, and not of the corners" {
   house = [vec2(0.0, 0.0), vec2(6.0, 0.0), vec2(6.0, 3.0), vec2(3.0, 9.0), vec2(0.0, 3.0)]
   expect center(house) == vec2(3.0, 3.25)
   expect center([]) is none
+}
+
+// The corners are whole numbers that floats hold exactly, so the answers are known.
+test "a thin, slanting parallelogram has the right area and center" (seed: u32) {
+  var rng = random.new(seed)
+  (x, y) = (1 + rng.below(1 << 45), 1 + rng.below(1 << 45))
+  (left, up) = (rng.below(100), 1 + rng.below(100))
+  (long, short) = (vec2(F64(x), F64(y)), vec2(-F64(left), F64(up)))
+  start = vec2(F64(rng.below(1 << 45)), -F64(rng.below(1 << 45)))
+  corners = [start, start + long, start + long + short, start + short]
+  expect area(corners) == F64(x * up + y * left)
+  expect center(corners) is some(at)
+    and (at - start - (long + short) / 2.0).length() <= 1e-15 * (start.length() + long.length())
 }
 
 test "a polygon holds the points that are left of all its sides" (pairs: List<(u8, u8)>) {

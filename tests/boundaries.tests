@@ -104,7 +104,7 @@ test "a convex outline is accepted, however it's drawn" (seed: u32) {
   expect boundary.resolution == slack
   expect boundary.corners.all(corner => path.has(corner))
   expect boundary.area.is_near(shoelace_area(outline), slack * diameter(outline))
-  expect boundary.area.is_near(shoelace_area(boundary.corners), 1e-12 * boundary.area)
+  expect boundary.area == shoelace_area(boundary.corners)
   expect Boundary(restarted(edit rng, boundary.corners)).corners == boundary.corners
 }
 

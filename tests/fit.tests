@@ -1,7 +1,6 @@
-import math { exact_dot }
 import random
 import ../cells { Boundary, FitOptions, SiteError, Target, divide, fit }
-import ./rules { Shape, expect_fitted, expect_power_diagram, point, ring, scattered }
+import ./rules { Shape, expect_fitted, expect_power_diagram, point, ring, scattered, shoelace_area }
 
 fn target(x: F64, y: F64, share: F64 = 1.0) -> Target {
   Target { label: "{x},{y}", position: point(x, y), share }
@@ -150,9 +149,7 @@ test "a thin, slanting cell is a success only if its true area is within the tol
   boundary = Boundary([point(0.1, 0.0), point(1.3, 0.2), point(0.9, 1.1), point(-0.2, 0.7)])
   targets = [target(0.25, 0.25, 0.5), target(0.5, 0.5, 6.1e-13), target(0.75, 0.75, 0.5)]
   outcome = fit(boundary, targets)
-  corners = outcome.layout().cells[1].corners
-  next = corners[1..] + corners[..1]
-  area = exact_dot(corners.flat_map(at => [at.x, -at.y]), next.flat_map(at => [at.y, at.x])) / 2.0
+  area = shoelace_area(outcome.layout().cells[1].corners)
   wanted = outcome.layout().target_areas[1]
   expect (outcome is :fitted(_)) == ((area - wanted).abs() <= 1e-6 * wanted)
 }

@@ -30,13 +30,10 @@ pub fn promised_resolution(corners: [Point]) -> F64 {
   1e-14 * (corners.flat_map(corner => [corner.x.abs(), corner.y.abs()]).max() else 0.0)
 }
 
+// This is the true area, rounded once. Any more rounding would hide the same fault in the package.
 pub fn shoelace_area(corners: [Point]) -> F64 {
-  var twice = 0.0
-  for i, corner in corners {
-    twice += (corner - corners[0]).cross(corners[(i + 1) % corners.size] - corners[0])
-  }
-
-  twice / 2.0
+  next = List.filled_by(corners.size, i => corners[(i + 1) % corners.size])
+  exact_dot(corners.flat_map(at => [at.x, -at.y]), next.flat_map(at => [at.y, at.x])) / 2.0
 }
 
 pub fn diameter(corners: [Point]) -> F64 {
@@ -89,7 +86,7 @@ pub fn expect_power_diagram(boundary: Boundary, found: [Cell]) {
   var total = 0.0
   for cell in found {
     expect cell.corners.size == 0 or cell.corners.size >= 3
-    expect cell.area().is_near(shoelace_area(cell.corners), 1e-12 * boundary.area)
+    expect cell.area() == shoelace_area(cell.corners)
     total += cell.area()
     for corner in cell.corners {
       expect holds(boundary.corners, corner, slack) and holds(cell.corners, corner, slack)
