@@ -55,7 +55,7 @@ fn fates(boundary: Boundary, seeds: [Seed], cells: [List<Point>]) -> List<Fate> 
   claim result.has(:goes) or not result.has(:waits)
 
   // The largest cell always stays, so that something covers the boundary.
-  largest = cells.find_max_by(corners => polygons.area(corners))
+  largest = cells.find_max_by(corners => polygons.rough_area(corners))
   present = ordering.indexes(cells.size).filter(i => i == largest or not cells[i].is_empty())
   is_thin = present.map(i => i != largest and polygons.is_sliver(cells[i], boundary.resolution))
 

@@ -1,8 +1,23 @@
 // Convex polygons. Each is a list of corners in counterclockwise order, and may be empty.
 
+import math { ExactSum }
 import ./exact { Point, turn }
 
+// The area is rounded only once, since the terms for a thin, slanting polygon nearly cancel.
 pub fn area(corners: [Point]) -> F64 {
+  var twice = ExactSum.new()
+  for i, corner in corners {
+    next = corners[(i + 1) % corners.size]
+    twice.add_product(corner.x, next.y)
+    twice.add_product(-corner.y, next.x)
+  }
+
+  twice.value() / 2.0
+}
+
+// This is faster, and is good enough to tell a sliver. It may be off by a float's precision times
+// the square of the polygon's length.
+pub fn rough_area(corners: [Point]) -> F64 {
   var twice = 0.0
 
   // Measuring from a corner keeps the digits of a small polygon that's far from the origin.
@@ -22,12 +37,11 @@ pub fn center(corners: [Point]) -> Point? {
 
   var offset = Point.zero()
   for i in 2..corners.size {
-    a = corners[i - 1] - corners[0]
-    b = corners[i] - corners[0]
-    offset += (a + b) * (a.cross(b) / total)
+    (a, b) = (corners[i - 1], corners[i])
+    offset += ((a - corners[0]) + (b - corners[0])) * (area([corners[0], a, b]) / total)
   }
 
-  corners[0] + offset / 6.0
+  corners[0] + offset / 3.0
 }
 
 // Returns the lowest and highest corners of the upright box around the points.
@@ -60,7 +74,7 @@ pub fn holds(corners: [Point], point: Point) -> Bool {
 pub fn is_sliver(corners: [Point], resolution: F64) -> Bool {
   if corners.size < 3 { return true }
   (low, high) = bounds(corners)
-  area(corners) <= resolution * (high - low).length()
+  rough_area(corners) <= resolution * (high - low).length()
 }
 
 // Returns the smallest convex polygon around the points, starting at its leftmost corner. It turns
