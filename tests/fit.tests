@@ -69,6 +69,17 @@ test "shares may be huge, tiny or very uneven" {
     .is_near(16.0 / (3.0 * (large / small) + 1.0), 16e-6 * (small / large))
 }
 
+test "a tiny share is met in a corner of the boundary" {
+  targets = [
+    target(1.0, 1.0, each(1e-11, 1e-12)),
+    target(3.0, 1.5, 2.0),
+    target(2.5, 3.0, 3.0),
+    target(2.0, 2.0, 4.0),
+  ]
+
+  expect_fitted(square(), targets, FitOptions {}, fit(square(), targets))
+}
+
 test "a share of zero gets an empty cell, even on top of another site" {
   targets = [target(1.0, 1.0, 0.0), target(1.0, 1.0), target(3.0, 3.0, 0.0), target(9.0, 1.0, 3.0)]
   outcome = fit(square(), targets)
