@@ -80,6 +80,18 @@ test "a tiny share is met in a corner of the boundary" {
   expect_fitted(square(), targets, FitOptions {}, fit(square(), targets))
 }
 
+test "a tiny share is met, whichever site has it" (shape: Shape, seed: u32) {
+  var rng = random.new(seed)
+  count = 3 + rng.below(5)
+  others =
+    List.filled_by(count, _ => target(4.0 * rng.float(), 4.0 * rng.float(), 1.0 + rng.float()))
+  for at in 0..count {
+    var targets = copy others
+    targets[at].share = 1e-12.pow(0.75 + rng.float() / 4.0)
+    expect_fitted(shape.boundary(), targets, FitOptions {}, fit(shape.boundary(), targets))
+  }
+}
+
 test "a share of zero gets an empty cell, even on top of another site" {
   targets = [target(1.0, 1.0, 0.0), target(1.0, 1.0), target(3.0, 3.0, 0.0), target(9.0, 1.0, 3.0)]
   outcome = fit(square(), targets)
