@@ -150,9 +150,11 @@ fn newton_changes(trial: Trial, goal: Goal) -> List<F64> {
     Link { a: contact.a, b: contact.b, conductance: contact.length / (2.0 * distance) }
   })
 
-  // The total area can't change, so what rounding has added to it is spread over the targets.
-  scale = math.exact_sum(trial.areas) / math.exact_sum(goal.targets)
-  growth = List.filled_by(trial.areas.size, i => goal.targets[i] * scale - trial.areas[i])
+  // The total area can't change, so what rounding has added to it is spread over the targets. It's
+  // taken from the small differences, since all that's left over falls on one cell, however tiny.
+  wanted = List.filled_by(trial.areas.size, i => goal.targets[i] - trial.areas[i])
+  excess = math.exact_sum(wanted)
+  growth = List.filled_by(wanted.size, i => wanted[i] - excess * goal.targets[i])
   precision = 0.01 * min(trial.worst_error(goal), 1.0)
   allowances = List.filled_by(growth.size, i => precision * min(trial.areas[i], goal.targets[i]))
   laplacian.solve(links, growth, allowances).map(level => level * goal.boundary.area)
