@@ -1,7 +1,9 @@
 // Fits whose sites are at very uneven distances from each other.
 
+import math { tau }
+import random { Rng }
 import ../cells { Boundary, FitOptions, Point, Target, fit }
-import ./rules { expect_fitted, point }
+import ./rules { Shape, expect_fitted, point }
 
 fn expect_met(boundary: Boundary, positions: [Point], options: FitOptions = FitOptions {}) {
   targets = List.filled_by(positions.size, i => {
@@ -15,6 +17,16 @@ fn grid(side: Int, corner: Point, step: F64) -> List<Point> {
   List.filled_by(side * side, i => corner + point(F64(i % side), F64(i / side)) * step)
 }
 
+// Returns points in a square of this width.
+fn cloud(edit rng: Rng, count: Size, corner: Point, width: F64) -> List<Point> {
+  List.filled_by(count, _ => corner + point(rng.float(), rng.float()) * width)
+}
+
+fn any_direction(edit rng: Rng) -> Point {
+  angle = tau * rng.float()
+  point(angle.cos(), angle.sin())
+}
+
 test "a field on a map is fitted, though one site was left at the map's origin" {
   corner = point(500_000.0, 5_000_000.0)
   field = Boundary(Boundary.rectangle(50.0, 50.0).corners.map(at => corner + at))
@@ -25,4 +37,20 @@ test "a field on a map is fitted, though one site was left at the map's origin" 
 test "a round of centering separates a tight cluster" {
   positions = grid(3, point(0.1, 0.1), 0.4) + grid(6, point(0.3, 0.3), 1e-12)
   expect_met(Boundary.rectangle(1.0, 1.0), positions, FitOptions { centering_rounds: 1 })
+}
+
+test "sites are fitted, though a few are up to a million away" (shape: Shape, seed: u32) {
+  var rng = random.new(seed)
+  near = cloud(edit rng, 2 + rng.below(20), point(0.0, 0.0), 4.0)
+  far = List.filled_by(1 + rng.below(3), _ => any_direction(edit rng) * 1e6.pow(rng.float()))
+  expect_met(shape.boundary(), near + far, FitOptions { centering_rounds: rng.below(2) })
+}
+
+test "a round of centering separates several clusters" (shape: Shape, seed: u32) {
+  var rng = random.new(seed), positions = List<Point>()
+  for corner in cloud(edit rng, 2 + rng.below(3), point(0.0, 0.0), 4.0) {
+    positions.extend(cloud(edit rng, 1 + rng.below(12), corner, 1e-10.pow(rng.float())))
+  }
+
+  expect_met(shape.boundary(), positions, FitOptions { centering_rounds: 1 })
 }
