@@ -46,6 +46,8 @@ pub fn Trial.new(boundary: Boundary, take seeds: List<Seed>) -> Trial {
 
 pub fn Trial.has_every_cell(self) -> Bool { @areas.all(area => area > 0.0) }
 
+pub fn Trial.smallest_area(self) -> F64 { @areas.min() else 0.0 }
+
 // The sum of the squares of the errors. It leaves out half of each cell's tolerance, or rounding in
 // the large cells would hide all progress in the tiny ones.
 pub fn Trial.misfit(self, goal: Goal) -> F64 {

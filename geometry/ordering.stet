@@ -47,7 +47,8 @@ pub spec fn is_rising(list: [Size]) -> Bool {
   }
 }
 
-fn ranks(keys: [(F64, F64)]) -> List<Size> {
+// Returns the place that each key has, once they're sorted.
+pub fn ranks(keys: [(F64, F64)]) -> List<Size> {
   claim result.size == keys.size
 
   var order = indexes(keys.size), found = List<Size>.filled(keys.size, 0)

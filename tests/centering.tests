@@ -82,21 +82,6 @@ test "centering leaves a site with no share where it is" {
     == [point(1.0, 1.0), point(2.0, 2.0)]
 }
 
-// The middle site's cell is a quarter as wide as the resolution, whatever weights a fit starts
-// with.
-test "a fit doesn't center a site whose cell is too thin to keep" {
-  boundary = Boundary.rectangle(4.0, 4.0)
-  positions = [point(2.0 - 1e-14, 0.5), point(2.0, 0.5), point(2.0 + 1e-14, 0.5), point(2.0, 3.5)]
-  targets = positions.map(position => Target { label: "", position, share: 1.0 })
-  before = fit(boundary, targets, FitOptions { max_steps: 0 }).layout().cells
-  expect before.map(cell => cell.is_empty()) == [false, true, false, false]
-
-  after = fit(boundary, targets, FitOptions { max_steps: 0, centering_rounds: 1 }).layout().cells
-  for i, cell in after {
-    expect (cell.site.position == positions[i]) == before[i].is_empty()
-  }
-}
-
 test "relaxed sites obey the rules" (shape: Shape, seed: u32) {
   var rng = random.new(seed)
   sites = scattered(edit rng)

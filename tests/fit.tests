@@ -153,19 +153,21 @@ test "a share that's too small to draw isn't a success, but the others are still
   expect_power_diagram(square(), layout.cells)
 }
 
-// The middle site is too close to those beside it to get a cell, and the others need no tuning.
+// The second site is too close to those beside it to get a cell, since the finest weights go to the
+// last two, which are closer still. The others need no tuning.
 test "an empty cell isn't a success for a share that rounds to none of the total" {
   boundary = Boundary([point(-1.0, -1.0), point(1.0, -1.0), point(1.0, 1.0), point(-1.0, 1.0)])
   targets = [
     target(-1e-200, -0.5, 1e200),
     target(0.0, -0.5, 1e-200),
     target(1e-200, -0.5, 1e200),
-    target(0.0, 0.5, 2e200),
+    target(0.0, 0.5, 1e200),
+    target(1e-250, 0.5, 1e200),
   ]
 
   outcome = fit(boundary, targets, FitOptions { tolerance: each(1e-6, 0.9) })
   expect outcome is :stalled(_)
-  expect outcome.layout().cells.map(cell => cell.area()) == [1.0, 0.0, 1.0, 2.0]
+  expect outcome.layout().cells.map(cell => cell.area()) == [1.0, 0.0, 1.0, 1.0, 1.0]
 }
 
 test "a thin, slanting cell is a success only if its true area is within the tolerance" {
