@@ -39,6 +39,11 @@ test "a round of centering separates a tight cluster" {
   expect_met(Boundary.rectangle(1.0, 1.0), positions, FitOptions { centering_rounds: 1 })
 }
 
+test "two sites that only rounding tells apart are fitted where they are" {
+  positions = grid(3, point(0.3, 0.3), 0.3) + [point(0.2 + 0.4, 0.6)]
+  expect_met(Boundary.rectangle(1.0, 1.0), positions)
+}
+
 test "sites are fitted, though a few are up to a million away" (shape: Shape, seed: u32) {
   var rng = random.new(seed)
   near = cloud(edit rng, 2 + rng.below(20), point(0.0, 0.0), 4.0)
