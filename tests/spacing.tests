@@ -59,3 +59,21 @@ test "a round of centering separates several clusters" (shape: Shape, seed: u32)
 
   expect_met(shape.boundary(), positions, FitOptions { centering_rounds: 1 })
 }
+
+test "a pair of sites is fitted, however close they are" (shape: Shape, seed: u32) {
+  var rng = random.new(seed)
+  others = cloud(edit rng, 2 + rng.below(20), point(0.0, 0.0), 4.0)
+  twin = others[0] + any_direction(edit rng) * 1e-15.pow(rng.float())
+  expect_met(shape.boundary(), others + [twin])
+}
+
+// The cluster is at the origin, where floats can make it as tight as 1e-40.
+fn sites_with_cluster(seed: u32) -> List<Point> {
+  var rng = random.new(seed)
+  others = cloud(edit rng, 1 + rng.below(10), point(-2.0, -2.0), 6.0)
+  others + cloud(edit rng, 2 + rng.below(20), point(0.0, 0.0), 1e-40.pow(rng.float()))
+}
+
+test "one tight cluster is fitted where it is" (shape: Shape, seed: u32) {
+  expect_met(shape.boundary(), sites_with_cluster(seed))
+}
