@@ -20,21 +20,21 @@ fn are_within(links: [Link], count: Int) -> Bool {
 
 // Returns levels at which each node's outflow is within its allowance of the wanted one, or as near
 // as rounding lets them get. The graph should be connected, and the outflows should add up to 0.
-pub fn solve(links: [Link], outflows: [F64], allowances: [F64]) -> List<F64> {
-  require allowances.size == outflows.size
+// The ground's level is 0, so the levels around it are the most precise.
+pub fn solve(links: [Link], outflows: [F64], allowances: [F64], ground: Size) -> List<F64> {
+  require allowances.size == outflows.size and ground < outflows.size
   require are_within(links, outflows.size)
   claim result.size == outflows.size
 
   count = outflows.size
-  factor = Factor(count, links)
+  factor = Factor(count, links, ground)
   var levels = List.filled(count, 0.0), residual = copy outflows
   var direction = factor.solve(residual)
   var energy = math.dot(residual, direction)
-  negligible = energy * 1e-28
   for _ in 0..max_rounds {
     flows = outflows_at(links, direction)
     curvature = math.dot(direction, flows)
-    if not (energy > negligible and curvature > 0.0) { break }
+    if not (energy > 0.0 and curvature > 0.0) { break }
 
     stride = energy / curvature
     var is_close = true
@@ -81,11 +81,11 @@ type Factor { count: Size, pivots: List<Pivot>, arms: List<Arm> }
 
 // Eliminating a node should link each pair of its neighbors. A random tree among them does about
 // the same, and keeps the graph sparse.
-fn Factor.new(count: Size, links: [Link]) -> Factor {
-  require are_within(links, count)
+fn Factor.new(count: Size, links: [Link], ground: Size) -> Factor {
+  require are_within(links, count) and ground < count
   claim result.count == count
 
-  order = ordering.coarse_to_fine(count).reversed()
+  order = ordering.coarse_to_fine(count).reversed().filter(node => node != ground) + [ground]
   var graph = Graph { turns: List.filled(count, 0), arms: List.filled(count, List<Arm>()) }
   for turn, node in order { graph.turns[node] = turn }
   for link in links { graph.link(link.a, link.b, link.conductance) }
@@ -114,7 +114,7 @@ fn Factor.new(count: Size, links: [Link]) -> Factor {
   factor
 }
 
-// Returns rough levels for the outflows. The last node has no arms, and its level is 0.
+// Returns rough levels for the outflows. The ground has no arms, and its level is 0.
 fn Factor.solve(self, outflows: [F64]) -> List<F64> {
   require outflows.size == @count
 

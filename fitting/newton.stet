@@ -111,15 +111,20 @@ fn step(edit trial: Trial, goal: Goal, fewest: Halvings) -> Halvings? {
   require goal.targets.size == trial.seeds.size
   claim are_unmoved(trial.seeds, old trial.seeds)
 
-  changes = newton_changes(trial, goal)
+  links = trial.links()
+  anchor = most_sensitive(trial, goal, links) else return none
+  changes = newton_changes(trial, goal, links, anchor)
+
+  // Only the differences between weights matter, and floats are finest near 0.
+  base = trial.seeds.map(seed => Seed { ..seed, weight: seed.weight - trial.seeds[anchor].weight })
   misfit = trial.misfit(goal)
   for halvings in fewest..=max_halvings {
     stride = 1.0.ldexp(-halvings)
     seeds = List.filled_by(changes.size, i => {
-      Seed { ..trial.seeds[i], weight: trial.seeds[i].weight + stride * changes[i] }
+      Seed { ..base[i], weight: base[i].weight + stride * changes[i] }
     })
 
-    if seeds == trial.seeds or seeds.any(seed => not seed.weight.is_finite()) { return none }
+    if seeds == base or seeds.any(seed => not seed.weight.is_finite()) { return none }
     next = Trial(goal.boundary, seeds)
     if keeps_cells(trial, next, goal) and next.misfit(goal) < (1.0 - stride / 2.0) * misfit {
       trial = next
@@ -141,16 +146,33 @@ fn keeps_cells(before: Trial, after: Trial, goal: Goal) -> Bool {
   true
 }
 
-// Returns the changes of weight that would meet the targets, if areas were linear in the weights.
-fn newton_changes(trial: Trial, goal: Goal) -> List<F64> {
-  require goal.targets.size == trial.seeds.size
-
-  // A unit of weight moves a border by 1 / (2 * distance), and it sweeps that times its length.
-  links = trial.diagram.contacts.map(contact => {
-    gap = trial.seeds[contact.a].position - trial.seeds[contact.b].position
+// A unit of weight moves a border by 1 / (2 * distance), and it sweeps that times its length.
+fn Trial.links(self) -> List<Link> {
+  @diagram.contacts.map(contact => {
+    gap = @seeds[contact.a].position - @seeds[contact.b].position
     distance = gap.x.hypot(gap.y)  // Its square may be too small for a float.
     Link { a: contact.a, b: contact.b, conductance: contact.length / (2.0 * distance) }
   })
+}
+
+// Returns the cell whose area a unit of weight changes by the largest fraction.
+fn most_sensitive(trial: Trial, goal: Goal, links: [Link]) -> Size? {
+  require goal.targets.size == trial.seeds.size
+
+  var rates = List.filled(trial.seeds.size, 0.0)
+  for link in links {
+    for end in [link.a, link.b] {
+      rates[end] += link.conductance / min(trial.areas[end], goal.targets[end])
+    }
+  }
+
+  rates.find_max_by(rate => rate)
+}
+
+// Returns the changes of weight that would meet the targets, if areas were linear in the weights.
+// The anchor's is 0.
+fn newton_changes(trial: Trial, goal: Goal, links: [Link], anchor: Size) -> List<F64> {
+  require goal.targets.size == trial.seeds.size and anchor < trial.seeds.size
 
   // The total area can't change, so what rounding has added to it is spread over the targets. It's
   // taken from the small differences, since all that's left over falls on one cell, however tiny.
@@ -159,5 +181,5 @@ fn newton_changes(trial: Trial, goal: Goal) -> List<F64> {
   growth = List.filled_by(wanted.size, i => wanted[i] - excess * goal.targets[i])
   precision = 0.01 * min(trial.worst_error(goal), 1.0)
   allowances = List.filled_by(growth.size, i => precision * min(trial.areas[i], goal.targets[i]))
-  laplacian.solve(links, growth, allowances).map(level => level * goal.boundary.area)
+  laplacian.solve(links, growth, allowances, anchor).map(level => level * goal.boundary.area)
 }

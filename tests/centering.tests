@@ -113,7 +113,7 @@ test "centering turns strips into cells around their sites" {
   expect worst_offset(outcome.layout().cells) < 0.02
 }
 
-test "centering separates sites that are too close to fit where they are" {
+test "centering separates sites that almost coincide" {
   boundary = Boundary.rectangle(4.0, 4.0)
   targets = [
     Target { label: "a", position: point(1.0, 1.0), share: 1.0 },
@@ -123,5 +123,9 @@ test "centering separates sites that are too close to fit where they are" {
   ]
 
   options = FitOptions { centering_rounds: 1 }
-  expect_fitted(boundary, targets, options, fit(boundary, targets, options))
+  outcome = fit(boundary, targets, options)
+  expect_fitted(boundary, targets, options, outcome)
+
+  found = outcome.layout().cells
+  expect (found[0].site.position - found[1].site.position).length() > 0.1
 }

@@ -77,3 +77,7 @@ fn sites_with_cluster(seed: u32) -> List<Point> {
 test "one tight cluster is fitted where it is" (shape: Shape, seed: u32) {
   expect_met(shape.boundary(), sites_with_cluster(seed))
 }
+
+test "a cluster is solved for, though its changes of weight are 1e-38 of the others'" {
+  expect_met(Shape.triangle.boundary(), sites_with_cluster(2674091119))
+}
