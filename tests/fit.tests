@@ -134,6 +134,13 @@ test "running out of steps isn't a success, and the errors are reported" {
   expect_power_diagram(square(), layout.cells)
 }
 
+// Each strip starts with a third of the area, which is exactly a tenth too much for the last.
+test "a fit that starts at the very edge of the tolerance goes on to succeed" {
+  boundary = Boundary.rectangle(1920.0, 1080.0)
+  targets = [target(320.0, 540.0, 12.0), target(960.0, 540.0, 11.0), target(1600.0, 540.0, 10.0)]
+  expect fit(boundary, targets, FitOptions { tolerance: 0.1 }) is :fitted(_)
+}
+
 test "a tolerance that floats can't meet stalls soon, and close by" {
   targets = ring(12, point(2.0, 2.0), 1.0).map(at => target(at.x, at.y, at.x))
   :stalled(layout) = fit(square(), targets, FitOptions { tolerance: 0.0 }) else panic("wrong case")
