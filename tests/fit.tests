@@ -141,6 +141,22 @@ test "a fit that starts at the very edge of the tolerance goes on to succeed" {
   expect fit(boundary, targets, FitOptions { tolerance: 0.1 }) is :fitted(_)
 }
 
+test "a fit succeeds with a tolerance that one of its steps only just misses" (
+  shape: Shape,
+  seed: u32,
+) {
+  var rng = random.new(seed)
+  targets = scattered(edit rng)
+  early = fit(shape.boundary(), targets, FitOptions { max_steps: rng.below(8) }).layout()
+  var worst = 1e-8
+  for i, wanted in early.target_areas {
+    if wanted > 0.0 { worst = max(worst, early.area_errors[i].abs() / wanted) }
+  }
+
+  tolerance = worst * (1.0 - F64.epsilon())
+  expect fit(shape.boundary(), targets, FitOptions { tolerance }) is :fitted(_)
+}
+
 test "a tolerance that floats can't meet stalls soon, and close by" {
   targets = ring(12, point(2.0, 2.0), 1.0).map(at => target(at.x, at.y, at.x))
   :stalled(layout) = fit(square(), targets, FitOptions { tolerance: 0.0 }) else panic("wrong case")
