@@ -224,14 +224,22 @@ pub fn fit(boundary: Boundary, targets: [Target], options: FitOptions = FitOptio
     steps = total_steps(steps, centering.round(edit trial, goal, options.max_steps))
   }
 
-  last_steps = newton.tune(edit trial, goal, options.max_steps)
-
-  cells = cells_around(boundary, tuned_sites(boundary, targets, members, trial.seeds))
   target_areas =
     List.filled_by(targets.size, i => target_area(boundary, targets[i].share, fractions[i]))
   prove every i, target in targets { target.share > 0.0 or identical(target_areas[i], 0.0) }
-  area_errors = List.filled_by(cells.size, i => cells[i].area() - target_areas[i])
-  layout = Layout { cells, target_areas, area_errors, steps: total_steps(steps, last_steps) }
+
+  var last_steps = newton.tune(edit trial, goal, options.max_steps)
+  var sites = tuned_sites(boundary, targets, members, trial.seeds)
+  var layout = lay_out(boundary, sites, target_areas, total_steps(steps, last_steps))
+
+  // The tuning measures its own cells, which rounding may have put just inside the tolerance.
+  if trial.meets(goal) and not layout.is_within(options.tolerance) {
+    closer = Goal { ..goal, tolerance: options.tolerance / 2.0 }
+    last_steps += newton.tune(edit trial, closer, options.max_steps - last_steps)
+    sites = tuned_sites(boundary, targets, members, trial.seeds)
+    layout = lay_out(boundary, sites, target_areas, total_steps(steps, last_steps))
+  }
+
   prove every cell in layout.cells {
     if (cell.area() - 0.0).abs() <= options.tolerance * 0.0 { not cell.area() > 0.0 }
   } by {
@@ -240,6 +248,14 @@ pub fn fit(boundary: Boundary, targets: [Target], options: FitOptions = FitOptio
 
   if layout.is_within(options.tolerance) { return :fitted(layout) }
   if last_steps < options.max_steps { :stalled(layout) } else { :out_of_steps(layout) }
+}
+
+fn lay_out(boundary: Boundary, sites: [Site], target_areas: [F64], steps: Size) -> Layout {
+  require target_areas.size == sites.size
+
+  cells = cells_around(boundary, sites)
+  area_errors = List.filled_by(cells.size, i => cells[i].area() - target_areas[i])
+  Layout { cells, target_areas, area_errors, steps }
 }
 
 fn total_steps(earlier: Size, later: Size) -> Size {

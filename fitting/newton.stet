@@ -61,6 +61,12 @@ pub fn Trial.misfit(self, goal: Goal) -> F64 {
   sum
 }
 
+pub fn Trial.meets(self, goal: Goal) -> Bool {
+  require goal.targets.size == @seeds.size
+
+  @worst_error(goal) <= goal.tolerance
+}
+
 fn Trial.worst_error(self, goal: Goal) -> F64 {
   require goal.targets.size == @seeds.size
 
@@ -75,7 +81,7 @@ pub fn tune(edit trial: Trial, goal: Goal, max_steps: Size) -> Size {
   require goal.targets.size == trial.seeds.size
   claim result <= max_steps and are_unmoved(trial.seeds, old trial.seeds)
 
-  if not trial.has_every_cell() or trial.worst_error(goal) <= goal.tolerance { return 0 }
+  if not trial.has_every_cell() or trial.meets(goal) { return 0 }
 
   var steps = 0
 
@@ -97,7 +103,7 @@ fn approach(edit trial: Trial, goal: Goal, max_steps: Size) -> Size {
 
   var halvings: Halvings = 0
   for steps in 0..max_steps {
-    if trial.worst_error(goal) <= goal.tolerance { return steps }
+    if trial.meets(goal) { return steps }
 
     // A stride that was just needed is a good guess at the next one.
     halvings = step(edit trial, goal, max(halvings - 1, 0)) else return steps
