@@ -3,7 +3,7 @@
 
 import math
 import ../boundary { Boundary }
-import ../diagram { Diagram }
+import ../diagram { Contact, Diagram }
 import ../geometry/exact { Point, Seed }
 import ../geometry/polygons
 import ./laplacian { Link }
@@ -117,9 +117,8 @@ fn step(edit trial: Trial, goal: Goal, fewest: Halvings) -> Halvings? {
   require goal.targets.size == trial.seeds.size
   claim are_unmoved(trial.seeds, old trial.seeds)
 
-  links = trial.links()
-  anchor = most_sensitive(trial, goal, links) else return none
-  changes = newton_changes(trial, goal, links, anchor)
+  anchor = try most_sensitive(trial, goal)
+  changes = newton_changes(trial, goal, anchor)
 
   // Only the differences between weights matter, and floats are finest near 0.
   base = trial.seeds.map(seed => Seed { ..seed, weight: seed.weight - trial.seeds[anchor].weight })
@@ -153,22 +152,23 @@ fn keeps_cells(before: Trial, after: Trial, goal: Goal) -> Bool {
 }
 
 // A unit of weight moves a border by 1 / (2 * distance), and it sweeps that times its length.
-fn Trial.links(self) -> List<Link> {
-  @diagram.contacts.map(contact => {
-    gap = @seeds[contact.a].position - @seeds[contact.b].position
-    distance = gap.x.hypot(gap.y)  // Its square may be too small for a float.
-    Link { a: contact.a, b: contact.b, conductance: contact.length / (2.0 * distance) }
-  })
+fn Trial.conductance(self, contact: Contact) -> F64 {
+  require contact.a < @seeds.size and contact.b < @seeds.size
+
+  gap = @seeds[contact.a].position - @seeds[contact.b].position
+  distance = gap.x.hypot(gap.y)  // Its square may be too small for a float.
+  contact.length / (2.0 * distance)
 }
 
 // Returns the cell whose area a unit of weight changes by the largest fraction.
-fn most_sensitive(trial: Trial, goal: Goal, links: [Link]) -> Size? {
+fn most_sensitive(trial: Trial, goal: Goal) -> Size? {
   require goal.targets.size == trial.seeds.size
 
   var rates = List.filled(trial.seeds.size, 0.0)
-  for link in links {
-    for end in [link.a, link.b] {
-      rates[end] += link.conductance / min(trial.areas[end], goal.targets[end])
+  for contact in trial.diagram.contacts {
+    conductance = trial.conductance(contact)
+    for end in [contact.a, contact.b] {
+      rates[end] += conductance / min(trial.areas[end], goal.targets[end])
     }
   }
 
@@ -177,8 +177,12 @@ fn most_sensitive(trial: Trial, goal: Goal, links: [Link]) -> Size? {
 
 // Returns the changes of weight that would meet the targets, if areas were linear in the weights.
 // The anchor's is 0.
-fn newton_changes(trial: Trial, goal: Goal, links: [Link], anchor: Size) -> List<F64> {
+fn newton_changes(trial: Trial, goal: Goal, anchor: Size) -> List<F64> {
   require goal.targets.size == trial.seeds.size and anchor < trial.seeds.size
+
+  links = trial.diagram.contacts.map(contact => {
+    Link { a: contact.a, b: contact.b, conductance: trial.conductance(contact) }
+  })
 
   // The total area can't change, so what rounding has added to it is spread over the targets. It's
   // taken from the small differences, since all that's left over falls on one cell, however tiny.
