@@ -72,8 +72,8 @@ pub fn is_in_range(point: Point) -> Bool {
 }
 
 // Whether the path goes once around its own hull, counterclockwise, and never leaves its sides.
+// allow(slow-guard): It's one pass, and importers would prove a `proved require` again.
 fn traces(path: [Point], hull: [Point], resolution: F64) -> Bool {
-  // Testing this is cheap, and every importer would have to prove a `proved require` again.
   require hull.size >= 3 and path.has(hull[0])
 
   start = path.find(hull[0]) else never

@@ -13,7 +13,6 @@ const max_rounds = 200
 // The flow from a to b is the conductance times the difference of their levels.
 pub data Link { a: Size, b: Size, conductance: F64 }
 
-// Testing this is cheap, and every importer would have to prove a `proved require` again.
 fn are_within(links: [Link], count: Int) -> Bool {
   links.all(link => link.a < count and link.b < count)
 }
@@ -21,6 +20,7 @@ fn are_within(links: [Link], count: Int) -> Bool {
 // Returns levels at which each node's outflow is within its allowance of the wanted one, or as near
 // as rounding lets them get. The graph should be connected, and the outflows should add up to 0.
 // The ground's level is 0, so the levels around it are the most precise.
+// allow(slow-guard): It's one pass, and importers would prove a `proved require` again.
 pub fn solve(links: [Link], outflows: [F64], allowances: [F64], ground: Size) -> List<F64> {
   require allowances.size == outflows.size and ground < outflows.size
   require are_within(links, outflows.size)

@@ -96,6 +96,7 @@ fn seen_along(axis: Point, offset: Point) -> Point { vec2(axis.dot(offset), axis
 
 // Returns the weights with which sites on a line each win a stretch of this width, in order of rank
 // from `start`. The anchor's is 0.
+// allow(slow-guard): It's one pass, and importers would prove a `proved require` again.
 fn weights_on_line(
   places: [F64],
   ranks: [Size],
