@@ -1,3 +1,4 @@
+import math { pi }
 import random
 import ../cells { Boundary, Site, divide }
 import ./rules { Shape, expect_power_diagram, point, ring }
@@ -107,6 +108,10 @@ test "bad sites are named" {
   expect areas([]) fails :no_sites
   expect areas([site(1.0, 1.0), site(each(F64.nan(), 2e100), 1.0)]) fails :bad_position(1)
   expect areas([site(1.0, 1.0, each(F64.nan(), F64.infinity()))]) fails :bad_weight(0)
+
+  (good, far, heavy) = (site(1.0, 1.0), site(1.0, 2e100), site(2.0, 1.0, F64.infinity()))
+  expect areas([good, good, far, good]) fails :bad_position(2)
+  expect areas([good, good, heavy, good]) fails :bad_weight(2)
 }
 
 // A coarse lattice is full of ties, which are exact for steps of 1 and blurred for steps of 0.7.
@@ -142,6 +147,17 @@ test "sites on a circle obey the rules" {
   boundary = each(Shape.all).boundary()
   sites = ring(60, point(2.0, 2.0), 1.0).map(position => site(position.x, position.y))
   expect_power_diagram(boundary, divide(boundary, sites))
+}
+
+test "a site in the middle of a ring borders all of it" {
+  count = 1000
+  sites = ring(count, point(2.0, 2.0), 1.0).map(at => site(at.x, at.y)) + [site(2.0, 2.0)]
+  found = divide(Boundary.rectangle(4.0, 4.0), sites)
+  expect found[count].area().is_near(F64(count) * (pi / F64(count)).tan() / 4.0, 1e-12)
+  expect found[count].neighbors == List<Size>.filled_by(count, i => i)
+  for i in 0..count {
+    expect found[i].neighbors == [(i + 1) % count, (i + count - 1) % count, count][..].sorted()
+  }
 }
 
 test "a short border is found, though it leaves no corner on the larger cell" {

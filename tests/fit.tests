@@ -138,7 +138,9 @@ test "running out of steps isn't a success, and the errors are reported" {
 test "a fit that starts at the very edge of the tolerance goes on to succeed" {
   boundary = Boundary.rectangle(1920.0, 1080.0)
   targets = [target(320.0, 540.0, 12.0), target(960.0, 540.0, 11.0), target(1600.0, 540.0, 10.0)]
-  expect fit(boundary, targets, FitOptions { tolerance: 0.1 }) is :fitted(_)
+  expect fit(boundary, targets, FitOptions { tolerance: 0.1 }) is :fitted(layout)
+    and layout.steps == 1
+  expect fit(boundary, targets, FitOptions { tolerance: 0.1, max_steps: 0 }) is :out_of_steps(_)
 }
 
 test "a fit succeeds with a tolerance that one of its steps only just misses" (
