@@ -47,7 +47,11 @@ demo/main.stet draws a nested treemap, in which each cell is the boundary for th
 
 A `Cell` has its `site`, its `corners` (counterclockwise if y points up, and none if it's empty), the indexes of its `neighbors`, and `area()`, `center()` and `is_empty()`. Sites may be outside the boundary, and a site needn't be inside its own cell.
 
-`fit` returns `:fitted`, `:out_of_steps` or `:stalled` (no step helps, as when floats are too coarse). Each holds a `Layout` with the `cells`, their `target_areas`, the remaining `area_errors` and the number of `steps`. `.layout()` gets it from any of the three. Sites that almost coincide, or that are all on one line with very uneven shares, can stall a fit. Centering separates the first kind.
+`fit` returns `:fitted`, `:out_of_steps` or `:stalled` (no step helps, as when floats are too coarse). Each holds a `Layout` with the `cells`, their `target_areas`, the remaining `area_errors` and the number of `steps`. `.layout()` gets it from any of the three.
+
+At the default tolerance, floats are too coarse for these, so they can stall a fit. The lengths are rough, and are for a boundary that's 1 across and near the origin.
+- A cell that has to be thinner than 1e-10, as when sites on one line have very uneven shares. A looser tolerance helps.
+- Sites that are within 1e-9 of each other in two or more places, or a site that's more than 1e9 away. The limits are nearer with many sites, or in a very thin boundary. A round of centering usually cures these, but it can't move a site that's too far away to get a cell at all.
 
 | Option | Default | Meaning |
 |-|-|-|
@@ -59,7 +63,7 @@ Bad input fails with a `BoundaryError` or a `SiteError`. That's an outline that 
 
 "Up to rounding" means that any gap or overlap is no thicker than a few times `boundary.resolution`, which is 1e-14 of the boundary's largest coordinate.
 
-On one core, `divide` takes about 3 seconds for a million scattered sites. `fit` takes about 0.1 seconds for 3,000 and 2 seconds for 50,000, or up to ten times that if they're tightly clustered and their shares are very uneven. A cell's cost grows with the square of its number of sides, so one with 30,000 neighbors takes a second.
+On one core, `divide` takes about 3 seconds for a million scattered sites. `fit` takes about 0.1 seconds for 3,000 and 2 seconds for 50,000, or up to ten times that if they're tightly clustered and their shares are very uneven. A cell's cost grows with the square of its number of sides, counting any that the boundary cuts off, so one with 40,000 takes 3 seconds. Each cell that reaches the boundary, or is outside it, also pays for all of its corners, so 40,000 such cells in a boundary of 40,000 corners take 10 seconds.
 
 ## What's proved
 These hold for every call that returns. The proofs take Stet's own libraries as given.
@@ -69,7 +73,7 @@ These hold for every call that returns. The proofs take Stet's own libraries as 
 - Each entry in `target_areas` is its share, over the total of the shares, times the area of the boundary's corners. It's 0 when the share is, and otherwise at least 2.2e-308. A success gives no area to a site whose share is 0. That's the formula as floats work it out, so how little it rounds is only tested, and so is the routine that measures an area.
 - `fit` leaves every site where it was if there's no centering, and never moves one whose share is 0. `relax` never changes a weight.
 - `relax` and `fit` do as many rounds as you ask for. What a round does is only tested.
-- The `steps` that a fit reports are at most `max_steps` for each position of the sites, and at least `max_steps` if it's `:out_of_steps`. That the count is true is only tested.
+- The `steps` that a fit reports are at most `max_steps` times `centering_rounds + 1`, and at least `max_steps` if it's `:out_of_steps`. That the count is true is only tested.
 - If `divide` accepts the sites that `relax` or `fit` returned, it gives exactly their cells. That it accepts them is only tested.
 - `divide`, `relax` and `fit` refuse the bad sites listed above, and no others.
 - A boundary's corners are some of those that you gave. `Boundary` fails with `:bad_corner` exactly when one isn't finite or is beyond 1e100.
@@ -80,10 +84,12 @@ It's also proved that every call ends, and that no index, integer sum or convers
 The geometry is tested against the definition, on scattered sites, lattices full of ties, crowds of cells that are thinner than rounding, and numbers of every size. The tests allow a gap or an overlap up to ten times the resolution.
 - The cells are convex and cover the boundary without overlap, and each point goes to the right site, up to rounding.
 - Cells are neighbors when they share a border, and not otherwise.
-- `area()` and `center()` are right.
-- Fits do succeed, a share of 0 gets an empty cell, and centering brings sites near their cells' centers.
+- `area()` is the exact area of the corners, rounded once, and so is a boundary's. `center()` is right.
+- Fits do succeed, even with a tiny share, distant sites, a tight cluster, or a tolerance that a step only just misses. No claim says when a fit may be `:stalled`.
+- A share of 0 gets an empty cell, and centering brings sites near their cells' centers.
+- An error names the right site or corner.
 - Convex outlines are accepted, and dented or crossed ones are refused. That's tried on generated outlines, and on every path of up to five different corners on a 3 by 3 grid.
 - No input reaches the first four of those panics.
 
 ## How it works
-diagram.stet clips each cell against its rivals in a regular triangulation, which geometry/ builds with exact tests. slivers.stet chooses the cells that are too thin to keep. fitting/ tunes the weights by a damped Newton method.
+diagram.stet clips each cell against its rivals in a regular triangulation, which geometry/ builds with exact tests. slivers.stet chooses the cells that are too thin to keep. fitting/ tunes the weights by a damped Newton method, from a start that spreads the cells over the boundary by the order of their sites.
