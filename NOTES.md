@@ -1,11 +1,7 @@
 # Notes
 
 ## Open questions about the spec
-- **What is the tolerance measured against?** The spec doesn't say. It's a fraction of each cell's own target, so that a small cell is as accurate as a large one.
-- **Are cells that meet at a point neighbors?** Here they aren't. Neighbors share a border of some length.
-- **What is a cell's center?** Here it's the center of its area (the centroid).
-- **May a fit succeed while a site with a share has no cell?** Here it may, but only with a tolerance of 1 or more, which an empty cell is within. The alternative is to refuse such a tolerance.
-- **How many sides may a cell or a boundary have?** The spec gives no sizes. Here tens of thousands take seconds, as README.md says. The alternative is a faster way to cut cells, which is harder to keep right when lines nearly coincide.
+None.
 
 ## Rules that must always hold
 1. The cells cover the boundary, with no gaps and no overlaps, up to rounding.
@@ -14,8 +10,16 @@
 4. Every site gets exactly one result, even if its cell is empty.
 5. If my cell lists yours as a neighbor, yours lists mine.
 6. I'm told that a fit succeeded only when every area is within the tolerance of its target.
+7. In a tree, a group's children cover its cell without overlap, and the leaves cover the boundary, up to rounding.
+8. I'm told that a tree succeeded only when every node is within the tolerance of its share of the whole boundary.
+9. Every node gets exactly one result, and both kinds of neighbors are mutual.
 
 ## Other rules that a user would notice
+- The tolerance is a fraction of each cell's own target, so a small cell is as accurate as a large one.
+- A tolerance of 1 or more admits an empty cell, so a fit may then succeed while a site or a node with a share has none.
+- Cells that meet at a point aren't neighbors. Neighbors share a border of some length.
+- A cell's center is the center of its area (the centroid).
+- A cell or a boundary may have any number of sides. It's accepted that tens of thousands take seconds.
 - Labels are only carried along, so they may repeat. Neighbors are listed by index, in rising order.
 - If `divide` or `relax` is given several sites at one position, the heaviest gets the cell, or the first of those that tie.
 - A cell that's no wider on average than the boundary's resolution is empty, and the cells around it close the gap. Where such cells are side by side, they go a few at a time, and one that has grown wide enough by then stays. So does the largest cell, if they're all too thin.
@@ -28,3 +32,13 @@
 - Passing a fit's sites to `divide` gives exactly the fit's cells. Only the differences between weights mean anything.
 - A tolerance that's negative or isn't finite is the caller's mistake, and panics. `Tolerance.of(x)` tests one first.
 - The same input always gives the same result.
+
+In a tree:
+- A leaf's target is its share of all the leaves' shares, times the whole boundary's area. A group's is that of its leaves together.
+- Siblings are the power cells of their parent's cell, or of the boundary, and an only child gets all of it. A group that misses its area is still divided.
+- The options apply within each group, and centering defaults to 20 rounds. Depth alone doesn't make an ordinary tree miss.
+- A tree that misses is out of steps if any group ran out, and otherwise stalled.
+- A node lists the siblings that it borders, and a leaf also lists all the leaves that it borders. Short borders are judged at the whole boundary's resolution.
+- A leaf with share 0 is empty, as is a group with no share above 0 inside it, and everything inside an empty cell. Empty nodes have no neighbors.
+- If a group's cell is too thin to divide, its largest child gets it, or the first of those that tie.
+- An empty top-level list is refused, as is a tree with no share above 0, and a share that's negative or isn't finite. The first such leaf is named by its path of child indexes.
