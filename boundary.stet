@@ -32,7 +32,7 @@ pub type Boundary {
   // The length below which a difference is taken to be a rounding error.
   pub readonly resolution: F64,
 } where corners.size >= 3
-  claim identical(@area, polygons.area(@corners)) and not @area < 1e-200
+  claim identical(@area, polygons.area(@corners)) and not @area <= 0.0
 
 // The corners may run in either direction. Repeated corners, corners along a side and dents no
 // deeper than rounding are dropped.
@@ -41,6 +41,7 @@ pub fn Boundary.new(corners: [Point]) -> Boundary fails BoundaryError {
     every corner in result.corners { polygons.is_among(corner, corners) }
   }
 
+  claim if succeeds { not result.area < 1e-200 }
   claim (fails :bad_corner(_))
     == any corner in corners { not (corner.x.abs() <= 1e100 and corner.y.abs() <= 1e100) }
 
@@ -64,6 +65,15 @@ pub fn Boundary.new(corners: [Point]) -> Boundary fails BoundaryError {
 // Returns the rectangle from the origin to (width, height).
 pub fn Boundary.rectangle(width: F64, height: F64) -> Boundary fails BoundaryError {
   Boundary.new([vec2(0.0, 0.0), vec2(width, 0.0), vec2(width, height), vec2(0.0, height)])
+}
+
+// Returns one of the boundary's cells as a boundary with the same resolution, or none if it has no
+// area. It may be smaller than a boundary that a caller can make.
+pub fn part_of(whole: Boundary, cell: [Point]) -> Boundary? {
+  corners = copy cell
+  area = polygons.area(corners)
+  if corners.size < 3 or area <= 0.0 { return none }
+  Boundary { corners, area, resolution: whole.resolution }
 }
 
 // This is false for a NaN.

@@ -65,3 +65,10 @@ test "a corner that's out of range is named" {
 
 expect "{BoundaryError.bad_corner(2)}"
   == "corner 2 of the boundary has a coordinate outside -1e100 to 1e100"
+
+test "a part of a boundary keeps its resolution, however small it is" {
+  whole = Boundary.rectangle(2e-100, 2e-100)
+  part = part_of(whole, [vec2(0.0, 0.0), vec2(1e-105, 0.0), vec2(0.0, 1e-105)]) else panic("none")
+  expect part.resolution == whole.resolution and part.area.is_near(5e-211, 1e-220)
+  expect part_of(whole, []) is none
+}
