@@ -3,6 +3,8 @@
 
 pub module
 
+part tree
+
 must only panic explicitly
 must terminate
 
@@ -15,6 +17,8 @@ import ./fitting/start
 import ./geometry/exact { Seed }
 import ./geometry/ordering
 import ./geometry/polygons
+import ./trees/division { Division }
+import ./trees/outline as outlines { Outline }
 
 // This is std's two-dimensional vector, as in `Point { x: 1.0, y: 2.0 }`.
 pub type Point = exact.Point

@@ -40,7 +40,7 @@ pub fn diameter(corners: [Point]) -> F64 {
   corners.flat_map(a => corners.map(b => (a - b).length())).max() else 0.0
 }
 
-fn holds(corners: [Point], inner: Point, slack: F64) -> Bool {
+pub fn holds(corners: [Point], inner: Point, slack: F64) -> Bool {
   for i, corner in corners {
     side = corners[(i + 1) % corners.size] - corner
     if side.cross(inner - corner) < -slack * side.length() { return false }

@@ -74,3 +74,16 @@ pub fn Outline.sum_up(self, take values: List<F64>) -> List<F64> {
 
   values
 }
+
+// Returns, for each node, the most times that a cell is split on the way from it to a leaf.
+pub fn Outline.heights(self) -> List<Size> {
+  claim result.size == @entries.size
+
+  var found = List<Size>.filled(@entries.size, 0)
+  for i, children in reverse @children {
+    below = children.map(child => found[child]).max() else 0
+    found[i] = if children.size > 1 { below + 1 } else { below }
+  }
+
+  found
+}

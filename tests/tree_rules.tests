@@ -1,0 +1,132 @@
+// Slow, plain checks of the rules for trees. They only use what a caller can see.
+
+import random { Rng }
+import ../cells { Boundary, Node, Point, Region, TreeFit, TreeOptions }
+import ./rules { diameter, holds, promised_resolution, shoelace_area }
+
+// Returns a tree in which leaves and groups are mixed. Some shares are 0, and the others are from 1
+// to the largest. Some groups are empty or have an only child.
+pub fn random_tree(edit rng: Rng, largest: F64) -> List<Node> {
+  random_nodes(edit rng, largest, 3) + [Node.leaf("last", 1.0)]
+}
+
+fn random_nodes(edit rng: Rng, largest: F64, levels: Int) -> List<Node> {
+  List.filled_by(rng.below(5), i => {
+    if levels > 0 and rng.chance(0.5) {
+      return Node.group("group {i}", random_nodes(edit rng, largest, levels - 1))
+    }
+
+    Node.leaf("leaf {i}", if rng.chance(0.1) { 0.0 } else { largest.pow(rng.float()) })
+  })
+}
+
+// Returns groups that all have the same number of children. The leaves are numbered from 0.
+pub fn even_tree(width: Size, levels: Int, share_of: fn(Int) -> F64) -> List<Node> {
+  var nodes = List.filled_by(width.pow(levels), k => Node.leaf("{k}", share_of(k)))
+  for _ in 1..levels {
+    nodes = nodes.chunks(width).map(chunk => Node.group("group", copy chunk))
+  }
+
+  nodes
+}
+
+// Returns a group that holds a leaf and another such group, and so on to the given depth.
+pub fn staircase(depth: Size) -> Node {
+  var node = Node.leaf("last", 1.0)
+  for _ in 0..depth { node = :group("group", [:leaf("step", 1.0), node]) }
+  node
+}
+
+// Checks everything that holds whatever the verdict is, and that the verdict is true.
+pub fn expect_treemap(boundary: Boundary, nodes: [Node], options: TreeOptions, outcome: TreeFit) {
+  regions = outcome.layout().regions
+  var shares = List<F64>()
+  top = expect_listed(nodes, regions, none, 0, edit shares)
+  expect shares.size == regions.size
+
+  slack = 10.0 * promised_resolution(boundary.corners)
+  expect_tiling(boundary.corners, top.map(i => regions[i].corners), slack)
+  total = top.sum(i => shares[i])
+  var is_within = true
+  for i, region in regions {
+    area = shoelace_area(region.corners)
+    wanted = shares[i] / total * shoelace_area(boundary.corners)
+    expect region.target_area.is_near(wanted, 1e-12 * wanted + 1e-300)
+    expect (region.target_area > 0.0) == (shares[i] > 0.0)
+    expect region.area() == area and region.area_error == area - region.target_area
+    expect (region.center() is none) == region.is_empty()
+    expect shares[i] > 0.0 or region.is_empty()
+    is_within = is_within and region.area_error.abs() <= options.tolerance * region.target_area
+    if not region.is_leaf {
+      expect_tiling(region.corners, region.children.map(child => regions[child].corners), slack)
+    }
+  }
+
+  expect (outcome is :fitted(_)) == is_within
+}
+
+// Walks the nodes beside their regions, and adds each one's total share to the list. Returns their
+// indexes.
+fn expect_listed(
+  nodes: [Node],
+  regions: [Region],
+  parent: Size?,
+  depth: Size,
+  edit shares: List<F64>,
+) -> List<Size> {
+  var indexes = List<Size>()
+  for node in nodes {
+    at = shares.size
+    region = regions[at]
+    indexes.push(at)
+    expect region.parent == parent and region.depth == depth
+    match node {
+      :leaf(label, share) => {
+        expect region.label == label and region.is_leaf and region.children.is_empty()
+        shares.push(share)
+      }
+      :group(label, children) => {
+        expect region.label == label and not region.is_leaf
+        shares.push(0.0)
+        expect region.children == expect_listed(children, regions, at, depth + 1, edit shares)
+        shares[at] = region.children.sum(child => shares[child])
+      }
+    }
+  }
+
+  indexes
+}
+
+// The parts are convex and inside the whole, no two overlap, and their areas add up.
+fn expect_tiling(whole: [Point], parts: [List<Point>], slack: F64) {
+  present = parts.filter(part => not part.is_empty())
+  expect present.is_empty() == whole.is_empty()
+  if present.size == 1 { expect present[0] == whole }
+  for i, part in present {
+    expect shoelace_area(part) > 0.0
+    expect part.all(corner => holds(whole, corner, slack) and holds(part, corner, slack))
+    for other in present[..i] {
+      expect has_side_against(part, other, slack) or has_side_against(other, part, slack)
+    }
+  }
+
+  expect present
+    .sum(part => shoelace_area(part))
+    .is_near(shoelace_area(whole), slack * diameter(whole) * F64(present.size))
+}
+
+// Whether all of the other polygon is beyond one of this one's sides.
+fn has_side_against(polygon: [Point], other: [Point], slack: F64) -> Bool {
+  for i, corner in polygon {
+    side = polygon[(i + 1) % polygon.size] - corner
+
+    // Rounding turns a short side, which shows more the farther its line is followed.
+    is_beyond = other.all(at => {
+      side.cross(at - corner) <= slack * (side.length() + (at - corner).length())
+    })
+
+    if is_beyond { return true }
+  }
+
+  false
+}

@@ -1,0 +1,175 @@
+import random
+import ../cells { Boundary, Node, Region, TreeError, TreeFit, TreeOptions, fit_tree }
+import ./rules { Shape, point }
+import ./tree_rules { even_tree, expect_treemap, random_tree, staircase }
+
+fn field() -> Boundary { Boundary.rectangle(100.0, 60.0) }
+
+fn home(power: F64 = 2.0) -> Node { :group("Home", [:leaf("Rent", 6.0), :leaf("Power", power)]) }
+
+fn food(dining: F64 = 1.0, more: [Node] = []) -> Node {
+  :group("Food", [Node.leaf("Groceries", 3.0), Node.leaf("Dining", dining)] + more)
+}
+
+fn unspent() -> List<Node> {
+  [:group("Fun", [:leaf("Trips", 0.0), :leaf("Books", 0.0)]), :group("Spare", [])]
+}
+
+fn checked(boundary: Boundary, nodes: [Node], options: TreeOptions = TreeOptions {}) -> TreeFit {
+  outcome = fit_tree(boundary, nodes, options)
+  expect_treemap(boundary, nodes, options, outcome)
+  outcome
+}
+
+fn fitted(nodes: [Node]) -> List<Region> {
+  :fitted(layout) = checked(field(), nodes) else panic("missed")
+  layout.regions
+}
+
+fn expect_areas(regions: [Region], areas: [F64], tolerance: F64 = 1e-6) {
+  expect regions.size == areas.size
+  for i, area in areas { expect regions[i].area().is_near(area, tolerance * area) }
+}
+
+test "a budget is laid out in order" {
+  regions = fitted([home(), food()])
+  expect regions.map(region => region.label).join(" ") == "Home Rent Power Food Groceries Dining"
+  expect_areas(regions, [4000.0, 3000.0, 1000.0, 2000.0, 1500.0, 500.0])
+  expect regions.map(region => region.depth) == [0, 1, 1, 0, 1, 1]
+  expect regions[0].children == [1, 2]
+}
+
+test "leaves and groups with no share are empty, and don't spoil a success" {
+  regions = fitted([home(), food(more: [:leaf("Gifts", 0.0)])] + unspent())
+  expect regions.size == 11
+  expect_areas(regions[..6], [4000.0, 3000.0, 1000.0, 2000.0, 1500.0, 500.0])
+  for region in regions[6..] { expect region.is_empty() and region.target_area == 0.0 }
+}
+
+test "an only child gets all of its parent's cell" {
+  regions = fitted([:group("A", [:group("B", [:group("C", [:leaf("x", 5.0)])])]), :leaf("y", 5.0)])
+  expect_areas(regions, [3000.0; 5])
+  for region in regions[1..4] { expect region.corners == regions[0].corners }
+}
+
+test "a lone leaf gets the boundary exactly, with no steps" {
+  options = TreeOptions { tolerance: 0.0, max_steps: 0 }
+  expect checked(field(), [:group("a", [:leaf("b", 0.3)])], options) is :fitted(layout)
+    and layout.steps == 0
+}
+
+test "errors don't pile up over six levels" {
+  nodes = even_tree(3, 6, k => F64(k + 1))
+  :fitted(layout) = checked(field(), nodes, TreeOptions { tolerance: 0.01 }) else panic("missed")
+  expect layout.regions.size == 1092
+  leaves = layout.regions.filter(region => region.is_leaf)
+  expect_areas(leaves, List.filled_by(729, k => 6000.0 * F64(k + 1) / 266085.0), 0.01)
+}
+
+test "with no steps allowed, every group is still divided" {
+  outcome = checked(field(), even_tree(3, 6, k => F64(k + 1)), TreeOptions { max_steps: 0 })
+  :out_of_steps(layout) = outcome else panic("wrong case")
+  expect layout.regions.size == 1092 and layout.steps == 0
+  expect layout.regions.all(region => not region.is_empty())
+  expect layout.regions
+    .filter(region => region.is_leaf)
+    .sum(leaf => leaf.area())
+    .is_near(6000.0, 1e-9)
+}
+
+test "one group that runs out decides the verdict, whether or not others stall" {
+  uneven = Node.group("uneven", even_tree(8, 1, k => 10.0.powi(k)))
+  speck = Node.group("speck", [:leaf("large", 1e7), :leaf("small", 1e-40)])
+  nodes: List<Node> = [:group("all", each([uneven, speck], [speck, uneven]))]
+  expect checked(field(), nodes, TreeOptions { max_steps: 5, centering_rounds: 0 })
+    is :out_of_steps(_)
+  expect checked(field(), nodes) is :stalled(_)
+}
+
+test "the steps of every group are counted" {
+  options = TreeOptions { tolerance: 1e-12, max_steps: 1, centering_rounds: 0 }
+  expect checked(field(), even_tree(3, 3, k => F64(k + 1)), options).layout().steps == 1 + 3 + 9
+}
+
+test "ordinary trees are fitted, and the same way each time" (shape: Shape, seed: u32) {
+  var rng = random.new(seed)
+  nodes = random_tree(edit rng, 1e6)
+  options = TreeOptions {
+    tolerance: [0.5, 0.01, 1e-6, 1e-8][rng.below(4)],
+    centering_rounds: [0, 1, 20][rng.below(3)],
+  }
+
+  outcome = checked(shape.boundary(), nodes, options)
+  expect outcome is :fitted(_) and fit_tree(shape.boundary(), nodes, options) == outcome
+}
+
+test "any tree obeys the rules, at any scale and with any options" (shape: Shape, seed: u32) {
+  var rng = random.new(seed)
+  unit = [1.0, 1.0, 2e-100, 2.5e99][rng.below(4)]
+  offset = if unit == 1.0 and rng.chance(0.5) { 1e12.pow(rng.float()) } else { 0.0 }
+  boundary = Boundary(shape.boundary().corners.map(corner => corner * unit + point(offset, 0.0)))
+  nodes = random_tree(edit rng, [10.0, 1e15, 1e30, 1e300][rng.below(4)])
+  _ = checked(boundary, nodes, TreeOptions {
+    tolerance: [0.0, 1e-6, 0.5, 2.0][rng.below(4)],
+    max_steps: [0, 2, 40][rng.below(3)],
+    centering_rounds: rng.below(3),
+  })
+}
+
+test "a tree is fitted in the smallest boundary" {
+  expect checked(Boundary.rectangle(1e-100, 2e-100), [home(), food()]) is :fitted(_)
+}
+
+test "a tree may be 1,000 deep" {
+  options = TreeOptions { tolerance: each(0.1, 1e-6) }
+  expect checked(field(), [staircase(1000)], options) is :fitted(_)
+}
+
+test "shares may be too large to add up" {
+  pair = Node.group("pair", [:leaf("a", 1e308), :leaf("b", 1e308)])
+  expect_areas(fit_tree(field(), [pair, pair]).layout().regions, [
+    3000.0, 1500.0, 1500.0, 3000.0, 1500.0, 1500.0,
+  ])
+  expect fit_tree(field(), [pair, pair]) is :fitted(_)
+}
+
+test "a group that's too small to draw isn't a success, or a refusal" {
+  nodes: List<Node> = [:group("small", [:leaf("a", 1e-40), :leaf("b", 1e-40)]), :leaf("c", 1.0)]
+  :stalled(layout) = checked(field(), nodes) else panic("wrong case")
+  expect_areas(layout.regions[3..], [6000.0])
+  for region in layout.regions[..3] { expect region.target_area > 0.0 and region.area() < 1e-12 }
+  expect checked(field(), nodes, TreeOptions { tolerance: 1.0 }) is :fitted(_)
+}
+
+// The boundary's resolution is 0.01, so there's no room in it for two cells.
+test "a cell that's too thin to divide goes to its largest child, or the first that ties" {
+  speck = Boundary([point(1e12, 0.0), point(1e12 + 0.032, 0.0), point(1e12, 0.032)])
+  pair = Node.group("pair", [:leaf("a", 1.0), :leaf("b", 2.0)])
+  (nodes, kept) = each(
+    ([Node.leaf("c", 2.5), pair, Node.leaf("d", 3.0)], "pair b"),
+    ([Node.leaf("c", 2.5), Node.leaf("d", 3.0), pair], "d"),
+    ([Node.leaf("c", 0.0), pair, Node.leaf("d", 3.1)], "d"),
+  )
+
+  :stalled(layout) = checked(speck, nodes) else panic("wrong case")
+  expect layout.regions
+      .filter(region => not region.is_empty())
+      .map(region => region.label)
+      .join(" ")
+    == kept
+}
+
+test "bad trees are refused, and the first bad share is named" {
+  bad = each(-1.0, F64.nan(), F64.infinity())
+  expect fit_tree(field(), []) fails :no_nodes
+  expect fit_tree(field(), unspent()) fails :no_shares
+  expect fit_tree(field(), [:group("Spare", [])]) fails :no_shares
+  expect fit_tree(field(), [:leaf("a", bad)]) fails :bad_share([0])
+  expect fit_tree(field(), [home(), food(bad)]) fails :bad_share([1, 1])
+  expect fit_tree(field(), [home(F64.nan()), food(bad)]) fails :bad_share([0, 1])
+}
+
+expect "{TreeError.bad_share([1, 0])}"
+  == "the share of the leaf at [1, 0] is negative or isn't finite"
+
+expect TreeOptions {} == TreeOptions { tolerance: 1e-6, max_steps: 1000, centering_rounds: 20 }
