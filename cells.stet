@@ -17,7 +17,8 @@ import ./fitting/start
 import ./geometry/exact { Seed }
 import ./geometry/ordering
 import ./geometry/polygons
-import ./trees/division { Division }
+import ./pairs
+import ./trees/division { Division, Seam }
 import ./trees/outline as outlines { Outline }
 
 // This is std's two-dimensional vector, as in `Point { x: 1.0, y: 2.0 }`.

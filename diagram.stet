@@ -6,6 +6,7 @@ import ./geometry/exact { Point, Seed }
 import ./geometry/ordering { are_distinct_indexes, is_rising }
 import ./geometry/polygons
 import ./geometry/triangulation { Triangulation }
+import ./pairs
 import ./slivers
 
 // Above this, it's faster to cut a cell from the boundary's box and then see whether it's inside.
@@ -99,35 +100,7 @@ pub fn Diagram.neighbors(self) -> List<List<Size>> {
   // No contact is left out.
   claim every contact in @contacts { result[contact.a].has(contact.b) }
 
-  var lists = List.filled(@polygons.size, List<Size>())
-  for contact in @contacts {
-    invariant every a, list in lists {
-      every b in list {
-        b != a and b < lists.size and lists[b].has(a) and @polygons[b].size > 0
-      }
-    }
-
-    lists[contact.a].push(contact.b)
-    lists[contact.b].push(contact.a)
-  }
-
-  spec unsorted = lists
-  for at, edit list in lists {
-    invariant lists.size == unsorted.size and every a in 0..lists.size {
-      (a >= at or is_rising(lists[a])) and every b: Size { lists[a].has(b) == unsorted[a].has(b) }
-    }
-
-    sort_without_repeats(edit list)
-  }
-
-  lists
-}
-
-fn sort_without_repeats(edit list: List<Size>) {
-  claim is_rising(list) and every n: Size { list.has(n) == (old list).has(n) }
-
-  list.sort()
-  list.dedup()
+  pairs.partners(@polygons.size, @contacts.map(contact => (contact.a, contact.b)))
 }
 
 // Returns the diagram of any seeds. A cell that's too thin to tell from rounding is left empty, and

@@ -27,6 +27,8 @@ pub data Region {
   target_area: F64,
   // The cell's area minus its target area.
   area_error: F64,
+  // The siblings that share a border with it, in rising order. Meeting at a point doesn't count.
+  neighbors: List<Size>,
 }
 
 pub fn Region.is_empty(self) -> Bool { @corners.is_empty() }
@@ -82,6 +84,7 @@ pub fn fit_tree(boundary: Boundary, nodes: [Node], options: TreeOptions = TreeOp
   }))
 
   nesting = nest(boundary, outline, group_shares(outline, shares), target_areas, options)
+  neighbors = pairs.partners(shares.size, nesting.seams.map(seam => (seam.a, seam.b)))
   regions = List.filled_by(outline.entries.size, i => {
     entry = outline.entries[i]
     Region {
@@ -93,6 +96,7 @@ pub fn fit_tree(boundary: Boundary, nodes: [Node], options: TreeOptions = TreeOp
       corners: nesting.polygons[i],
       target_area: target_areas[i],
       area_error: polygons.area(nesting.polygons[i]) - target_areas[i],
+      neighbors: neighbors[i],
     }
   })
 
@@ -128,7 +132,7 @@ fn group_shares(outline: Outline, shares: [F64]) -> List<F64> {
 }
 
 // Divides the boundary among the top-level nodes, and then each group's cell among its children.
-// The result has a polygon for each node.
+// The result has a polygon for each node, and the seams of all the groups.
 fn nest(
   boundary: Boundary,
   outline: Outline,
@@ -161,6 +165,9 @@ fn nest(
     all.steps = total_steps(all.steps, division.steps)
     all.has_run_out = all.has_run_out or division.has_run_out
     for at, corners in division.polygons { all.polygons[siblings[at]] = corners }
+    for seam in division.seams {
+      all.seams.push(Seam { ..seam, a: siblings[seam.a], b: siblings[seam.b] })
+    }
   }
 
   all

@@ -145,7 +145,7 @@ fn touching(cell: Cell, other: Cell, slack: F64) -> List<Point> {
   cell.corners.filter(corner => distance_to_outline(corner, other.corners) <= slack)
 }
 
-fn distance_to_outline(at: Point, corners: [Point]) -> F64 {
+pub fn distance_to_outline(at: Point, corners: [Point]) -> F64 {
   var least = F64.infinity()
   for i, corner in corners {
     side = corners[(i + 1) % corners.size] - corner

@@ -2,7 +2,7 @@
 
 import random { Rng }
 import ../cells { Boundary, Node, Point, Region, TreeFit, TreeOptions }
-import ./rules { diameter, holds, promised_resolution, shoelace_area }
+import ./rules { diameter, distance_to_outline, holds, promised_resolution, shoelace_area }
 
 // Returns a tree in which leaves and groups are mixed. Some shares are 0, and the others are from 1
 // to the largest. Some groups are empty or have an only child.
@@ -46,6 +46,7 @@ pub fn expect_treemap(boundary: Boundary, nodes: [Node], options: TreeOptions, o
 
   slack = 10.0 * promised_resolution(boundary.corners)
   expect_tiling(boundary.corners, top.map(i => regions[i].corners), slack)
+  expect_borders(regions, top, region => region.neighbors, slack)
   total = top.sum(i => shares[i])
   var is_within = true
   for i, region in regions {
@@ -59,6 +60,7 @@ pub fn expect_treemap(boundary: Boundary, nodes: [Node], options: TreeOptions, o
     is_within = is_within and region.area_error.abs() <= options.tolerance * region.target_area
     if not region.is_leaf {
       expect_tiling(region.corners, region.children.map(child => regions[child].corners), slack)
+      expect_borders(regions, region.children, child => child.neighbors, slack)
     }
   }
 
@@ -129,4 +131,55 @@ fn has_side_against(polygon: [Point], other: [Point], slack: F64) -> Bool {
   }
 
   false
+}
+
+// Those in the pool list only each other, and do so when their polygons share a border. That's left
+// open where the shared length is close to the limit, or a cell between them is about that thin.
+fn expect_borders(
+  regions: [Region],
+  pool: [Size],
+  listed_by: fn(Region) -> List<Size>,
+  slack: F64,
+) {
+  members = Set.of(pool)
+  boxes = pool.map(i => box_around(regions[i].corners, slack))
+  narrow = pool.map(i => regions[i]).filter(region => {
+    not region.is_empty() and region.area() <= slack * diameter(region.corners)
+  })
+
+  for at, i in pool {
+    listed = listed_by(regions[i])
+    expect listed.is_sorted() and Set.of(listed).size == listed.size and not listed.has(i)
+    for j in listed {
+      expect members.has(j) and listed_by(regions[j]).has(i)
+      expect diameter(common_corners(regions[i], regions[j], slack)) > 0.4 * slack
+    }
+
+    for earlier, j in pool[..at] {
+      if not overlap(boxes[at], boxes[earlier]) or listed.has(j) { continue }
+      common = common_corners(regions[i], regions[j], slack / 10.0)
+      expect diameter(common) < slack or narrow.any(other => {
+        common.any(end => distance_to_outline(end, other.corners) <= slack)
+      })
+    }
+  }
+}
+
+fn common_corners(a: Region, b: Region, slack: F64) -> List<Point> {
+  a.corners.filter(corner => distance_to_outline(corner, b.corners) <= slack)
+    + b.corners.filter(corner => distance_to_outline(corner, a.corners) <= slack)
+}
+
+fn box_around(corners: [Point], slack: F64) -> (Point, Point) {
+  margin = Point { x: slack, y: slack }
+  var low = margin * F64.infinity(), high = -low
+  for corner in corners {
+    (low, high) = (low.min(corner - margin), high.max(corner + margin))
+  }
+
+  (low, high)
+}
+
+fn overlap(a: (Point, Point), b: (Point, Point)) -> Bool {
+  a.0.x <= b.1.x and b.0.x <= a.1.x and a.0.y <= b.1.y and b.0.y <= a.1.y
 }

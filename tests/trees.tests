@@ -37,19 +37,23 @@ test "a budget is laid out in order" {
   expect_areas(regions, [4000.0, 3000.0, 1000.0, 2000.0, 1500.0, 500.0])
   expect regions.map(region => region.depth) == [0, 1, 1, 0, 1, 1]
   expect regions[0].children == [1, 2]
+  expect regions.map(region => region.neighbors) == [[3], [2], [1], [0], [5], [4]]
 }
 
 test "leaves and groups with no share are empty, and don't spoil a success" {
   regions = fitted([home(), food(more: [:leaf("Gifts", 0.0)])] + unspent())
   expect regions.size == 11
   expect_areas(regions[..6], [4000.0, 3000.0, 1000.0, 2000.0, 1500.0, 500.0])
-  for region in regions[6..] { expect region.is_empty() and region.target_area == 0.0 }
+  for region in regions[6..] {
+    expect region.is_empty() and region.target_area == 0.0 and region.neighbors.is_empty()
+  }
 }
 
 test "an only child gets all of its parent's cell" {
   regions = fitted([:group("A", [:group("B", [:group("C", [:leaf("x", 5.0)])])]), :leaf("y", 5.0)])
   expect_areas(regions, [3000.0; 5])
   for region in regions[1..4] { expect region.corners == regions[0].corners }
+  expect regions.map(region => region.neighbors) == [[4], [], [], [], [0]]
 }
 
 test "a lone leaf gets the boundary exactly, with no steps" {

@@ -1,13 +1,22 @@
 // Divides one cell among some siblings.
 
 import ../boundary as boundaries { Boundary }
-import ../cells { FitOptions, Target }
-import ../geometry/exact { Point }
+import ../cells { Cell, FitOptions, Target }
+import ../geometry/borders { Border }
+import ../geometry/exact { Point, Seed }
 import ../geometry/ordering
 import ./sowing
 
 // There's a polygon for each sibling, in the same order.
-pub data Division { polygons: List<List<Point>>, steps: Size = 0, has_run_out: Bool = false }
+pub data Division {
+  polygons: List<List<Point>>,
+  seams: List<Seam> = [],
+  steps: Size = 0,
+  has_run_out: Bool = false,
+}
+
+// The siblings at indexes a and b meet along this border. The first is a.
+pub data Seam { a: Size, b: Size, border: Border }
 
 // The cell is a part of the whole boundary, and may be empty. No share is above 2^56.
 pub fn Division.new(
@@ -26,12 +35,15 @@ pub fn Division.new(
     division.steps = fit.layout().steps
     division.has_run_out = fit is :out_of_steps(_)
     for at, found in fit.layout().cells { division.polygons[members[at]] = found.corners }
+    division.seams = seams_among(fit.layout().cells, boundary.resolution)
+      .map(seam => Seam { ..seam, a: members[seam.a], b: members[seam.b] })
   }
 
   // It's an only child, or else the cell is too thin to divide.
   if division.polygons[largest].is_empty() {
     for edit corners in division.polygons { corners.clear() }
     division.polygons[largest] = copy cell
+    division.seams.clear()
   }
 
   division
@@ -52,4 +64,18 @@ fn fitted(boundary: Boundary, shares: [F64], options: FitOptions) -> cells.Fit? 
   })
 
   cells.fit(boundary, targets, options) catch _ { return none }
+}
+
+fn seams_among(found: [Cell], resolution: F64) -> List<Seam> {
+  seeds = found.map(cell => Seed { position: cell.site.position, weight: cell.site.weight })
+  var seams = List<Seam>()
+  for a, cell in found {
+    for b in cell.neighbors {
+      if a < b {
+        seams.push(Seam { a, b, border: Border.between(seeds[a], seeds[b], resolution) })
+      }
+    }
+  }
+
+  seams
 }
