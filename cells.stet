@@ -20,6 +20,7 @@ import ./geometry/polygons
 import ./pairs
 import ./trees/division { Division, Seam }
 import ./trees/outline as outlines { Outline }
+import ./trees/touching
 
 // This is std's two-dimensional vector, as in `Point { x: 1.0, y: 2.0 }`.
 pub type Point = exact.Point

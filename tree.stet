@@ -29,6 +29,8 @@ pub data Region {
   area_error: F64,
   // The siblings that share a border with it, in rising order. Meeting at a point doesn't count.
   neighbors: List<Size>,
+  // The same for all the leaves, in any group and at any depth. A group has none.
+  leaf_neighbors: List<Size>,
 }
 
 pub fn Region.is_empty(self) -> Bool { @corners.is_empty() }
@@ -85,6 +87,8 @@ pub fn fit_tree(boundary: Boundary, nodes: [Node], options: TreeOptions = TreeOp
 
   nesting = nest(boundary, outline, group_shares(outline, shares), target_areas, options)
   neighbors = pairs.partners(shares.size, nesting.seams.map(seam => (seam.a, seam.b)))
+  leaf_pairs = touching.leaf_pairs(outline, nesting.polygons, nesting.seams, boundary.resolution)
+  leaf_neighbors = pairs.partners(shares.size, leaf_pairs)
   regions = List.filled_by(outline.entries.size, i => {
     entry = outline.entries[i]
     Region {
@@ -97,6 +101,7 @@ pub fn fit_tree(boundary: Boundary, nodes: [Node], options: TreeOptions = TreeOp
       target_area: target_areas[i],
       area_error: polygons.area(nesting.polygons[i]) - target_areas[i],
       neighbors: neighbors[i],
+      leaf_neighbors: leaf_neighbors[i],
     }
   })
 

@@ -57,10 +57,11 @@ pub fn Border.clip(self, outline: [Point], edit kept: List<Point>) {
 // Returns the length of border that the two polygons both lie along, or none if they're apart or
 // only meet at a point.
 pub fn Border.shared_length(self, a: [Point], b: [Point], resolution: F64) -> F64? {
-  // A corner may have been merged with a nearby one, and so be a little off the line.
-  slack = 4.0 * resolution
-  (first, second) = (@touch(a, slack), @touch(b, slack))
+  @overlap(@touch(a, resolution), @touch(b, resolution), resolution)
+}
 
+// The same, given where each polygon touches the border.
+pub fn Border.overlap(self, first: Touch, second: Touch, resolution: F64) -> F64? {
   // A shared border ends at a corner of one polygon or the other. It may not be a corner of both,
   // since rounding can erase one that's almost flat.
   var shared = Span {}
@@ -69,8 +70,11 @@ pub fn Border.shared_length(self, a: [Point], b: [Point], resolution: F64) -> F6
   }
 
   length = (shared.end - shared.start) / @normal.length()
-  if length > slack { length } else { none }
+  if length > slack_for(resolution) { length } else { none }
 }
+
+// A corner may have been merged with a nearby one, and so be a little off the line.
+fn slack_for(resolution: F64) -> F64 { 4.0 * resolution }
 
 // A range of positions along a border. It starts out empty.
 type Span { start: F64 = F64.infinity(), end: F64 = -F64.infinity() }
@@ -83,9 +87,12 @@ fn Span.add(edit self, position: F64) {
 }
 
 // Where a polygon's corners are on a border, and the wider range where any of its outline is.
-type Touch { corners: Span = Span {}, sides: Span = Span {} }
+pub type Touch { corners: Span = Span {}, sides: Span = Span {} }
 
-fn Border.touch(self, polygon: [Point], slack: F64) -> Touch {
+pub fn Touch.is_empty(self) -> Bool { @corners.start > @corners.end }
+
+pub fn Border.touch(self, polygon: [Point], resolution: F64) -> Touch {
+  slack = slack_for(resolution)
   var touch = Touch {}
   for i, corner in polygon {
     gap = @excess(corner).abs()

@@ -65,6 +65,7 @@ pub fn expect_treemap(boundary: Boundary, nodes: [Node], options: TreeOptions, o
   }
 
   expect (outcome is :fitted(_)) == is_within
+  expect_leaf_borders(regions, slack)
 }
 
 // Walks the nodes beside their regions, and adds each one's total share to the list. Returns their
@@ -131,6 +132,17 @@ fn has_side_against(polygon: [Point], other: [Point], slack: F64) -> Bool {
   }
 
   false
+}
+
+fn expect_leaf_borders(regions: [Region], slack: F64) {
+  leaves = List<Size>.filled_by(regions.size, i => i).filter(i => regions[i].is_leaf)
+  expect_borders(regions, leaves, leaf => leaf.leaf_neighbors, slack)
+  for region in regions {
+    // The two lists agree about leaves that are siblings.
+    expect region.is_leaf or region.leaf_neighbors.is_empty()
+    expect region.leaf_neighbors.filter(i => regions[i].parent == region.parent)
+      == region.neighbors.filter(i => region.is_leaf and regions[i].is_leaf)
+  }
 }
 
 // Those in the pool list only each other, and do so when their polygons share a border. That's left

@@ -1,5 +1,5 @@
 import random
-import ../cells { Boundary, Node, Region, TreeError, TreeFit, TreeOptions, fit_tree }
+import ../cells { Boundary, Node, Point, Region, TreeError, TreeFit, TreeOptions, fit_tree }
 import ./rules { Shape, point }
 import ./tree_rules { even_tree, expect_treemap, random_tree, staircase }
 
@@ -38,6 +38,7 @@ test "a budget is laid out in order" {
   expect regions.map(region => region.depth) == [0, 1, 1, 0, 1, 1]
   expect regions[0].children == [1, 2]
   expect regions.map(region => region.neighbors) == [[3], [2], [1], [0], [5], [4]]
+  expect regions[1..3].any(leaf => leaf.leaf_neighbors.any(other => other > 3))
 }
 
 test "leaves and groups with no share are empty, and don't spoil a success" {
@@ -46,6 +47,7 @@ test "leaves and groups with no share are empty, and don't spoil a success" {
   expect_areas(regions[..6], [4000.0, 3000.0, 1000.0, 2000.0, 1500.0, 500.0])
   for region in regions[6..] {
     expect region.is_empty() and region.target_area == 0.0 and region.neighbors.is_empty()
+    expect region.leaf_neighbors.is_empty()
   }
 }
 
@@ -54,6 +56,7 @@ test "an only child gets all of its parent's cell" {
   expect_areas(regions, [3000.0; 5])
   for region in regions[1..4] { expect region.corners == regions[0].corners }
   expect regions.map(region => region.neighbors) == [[4], [], [], [], [0]]
+  expect regions.map(region => region.leaf_neighbors) == [[], [], [], [4], [3]]
 }
 
 test "a lone leaf gets the boundary exactly, with no steps" {
@@ -127,6 +130,37 @@ test "a tree is fitted in the smallest boundary" {
 test "a tree may be 1,000 deep" {
   options = TreeOptions { tolerance: each(0.1, 1e-6) }
   expect checked(field(), [staircase(1000)], options) is :fitted(_)
+}
+
+test "deep leaves find each other across a long, slanting border" {
+  nodes = [staircase(1000), staircase(700)]
+  options = TreeOptions { centering_rounds: each(0, 20) }
+  expect checked(each(Shape.strip, Shape.disk).boundary(), nodes, options) is :fitted(_)
+}
+
+// With enough centering, these settle into a grid, whose corners meet to within rounding.
+test "leaves that meet at a point aren't neighbors" {
+  boundary = Boundary.rectangle(100.0, 80.0)
+  options = TreeOptions { tolerance: 1e-14, centering_rounds: 500 }
+  leaves = checked(boundary, even_tree(2, 4, _ => 1.0), options)
+    .layout().regions
+    .filter(region => region.is_leaf)
+  expect leaves.map(leaf => leaf.leaf_neighbors.size).sorted()
+    == [2, 2, 2, 2, 3, 3, 3, 3, 3, 3, 3, 3, 4, 4, 4, 4]
+}
+
+test "10,000 leaves are fitted, roundish, and know all their neighbors" {
+  set_time_limit(120s)
+  regions = fitted(even_tree(10, 4, k => F64(k % 10 + 1)))
+  expect regions.size == 11_110
+  leaves = regions.filter(region => region.is_leaf)
+  expect_areas(leaves, List.filled_by(10_000, k => 6000.0 * F64(k % 10 + 1) / 55_000.0))
+  roundness = leaves.map(leaf => perimeter(leaf.corners).powi(2) / leaf.area())
+  expect roundness.sorted_by(ratio => ratio)[5000] < 18.0
+}
+
+fn perimeter(corners: [Point]) -> F64 {
+  List.filled_by(corners.size, i => (corners[(i + 1) % corners.size] - corners[i]).length()).sum()
 }
 
 test "shares may be too large to add up" {

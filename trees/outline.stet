@@ -87,3 +87,22 @@ pub fn Outline.heights(self) -> List<Size> {
 
   found
 }
+
+// Returns, for each node, the index just past its last descendant.
+pub fn Outline.ends(self) -> List<Size> {
+  claim result.size == @entries.size
+
+  var found = List<Size>.filled(@entries.size, @entries.size)
+  for i, entry in reverse @entries {
+    var end = i + 1
+    while end < @entries.size and @entries[end].depth > entry.depth {
+      decreases @entries.size - end
+
+      end = found[end]
+    }
+
+    found[i] = end
+  }
+
+  found
+}
