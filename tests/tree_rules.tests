@@ -170,8 +170,15 @@ fn expect_borders(
     for earlier, j in pool[..at] {
       if not overlap(boxes[at], boxes[earlier]) or listed.has(j) { continue }
       common = common_corners(regions[i], regions[j], slack / 10.0)
-      expect diameter(common) < slack or narrow.any(other => {
-        common.any(end => distance_to_outline(end, other.corners) <= slack)
+      if diameter(common) < slack { continue }
+      if narrow.any(other => common.any(end => distance_to_outline(end, other.corners) <= slack)) {
+        continue
+      }
+
+      // The only other cells that seem to touch are those on each side of a wedge, near its tip.
+      expect diameter(common) < 1e4 * slack and listed.any(k => {
+        listed_by(regions[j]).has(k)
+          and common.all(end => distance_to_outline(end, regions[k].corners) <= slack)
       })
     }
   }

@@ -111,6 +111,14 @@ test "ordinary trees are fitted, and the same way each time" (shape: Shape, seed
 }
 
 test "any tree obeys the rules, at any scale and with any options" (shape: Shape, seed: u32) {
+  check_awkward_tree(shape, seed)
+}
+
+test "cells that the tip of a wedge keeps apart aren't neighbors" {
+  check_awkward_tree(:strip, 3067328686)
+}
+
+fn check_awkward_tree(shape: Shape, seed: u32) {
   var rng = random.new(seed)
   unit = [1.0, 1.0, 2e-100, 2.5e99][rng.below(4)]
   offset = if unit == 1.0 and rng.chance(0.5) { 1e12.pow(rng.float()) } else { 0.0 }
