@@ -3,35 +3,34 @@
 
 import markup
 import math { tau }
-import ../cells { Boundary, Cell, FitOptions, Point, Target }
+import ../cells { Boundary, Node, Point, Region }
 
-data Category { name: Text, hue: Int, items: List<(Text, F64)> }
-
-const budget: List<Category> = [
-  Category {
-    name: "Home",
-    hue: 205,
-    items: [
-      ("Rent", 1150.0),
-      ("Power", 140.0),
-      ("Repairs", 110.0),
-      ("Water", 55.0),
-      ("Internet", 60.0),
-    ],
-  },
-  Category {
-    name: "Food",
-    hue: 95,
-    items: [("Groceries", 430.0), ("Dining", 170.0), ("Lunches", 95.0), ("Coffee", 45.0)],
-  },
-  Category { name: "Travel", hue: 35, items: [("Car", 260.0), ("Fuel", 120.0), ("Trains", 85.0)] },
-  Category { name: "Savings", hue: 165, items: [("Pension", 380.0), ("Rainy day", 190.0)] },
-  Category {
-    name: "Fun",
-    hue: 340,
-    items: [("Trips", 210.0), ("Sport", 75.0), ("Music", 50.0), ("Books", 40.0)],
-  },
+const budget: List<Node> = [
+  :group("Home", [
+    :leaf("Rent", 1150.0),
+    :leaf("Power", 140.0),
+    :leaf("Repairs", 110.0),
+    :leaf("Water", 55.0),
+    :leaf("Internet", 60.0),
+  ]),
+  :group("Food", [
+    :leaf("Groceries", 430.0),
+    :leaf("Dining", 170.0),
+    :leaf("Lunches", 95.0),
+    :leaf("Coffee", 45.0),
+  ]),
+  :group("Travel", [:leaf("Car", 260.0), :leaf("Fuel", 120.0), :leaf("Trains", 85.0)]),
+  :group("Savings", [:leaf("Pension", 380.0), :leaf("Rainy day", 190.0)]),
+  :group("Fun", [
+    :leaf("Trips", 210.0),
+    :leaf("Sport", 75.0),
+    :leaf("Music", 50.0),
+    :leaf("Books", 40.0),
+  ]),
 ]
+
+// There's one for each category.
+const hues = [205, 95, 35, 165, 340]
 
 const radius = 340.0
 
@@ -46,43 +45,31 @@ fn on_circle(index: Int, count: Int) -> Point {
   Point { x: angle.cos(), y: angle.sin() } * radius
 }
 
-// The sites only have to start at different positions, since centering moves them into their cells.
-fn split(boundary: Boundary, shares: [(Text, F64)]) -> List<Cell> {
-  targets = List.filled_by(shares.size, i => {
-    Target { label: shares[i].0, position: on_circle(i, shares.size), share: shares[i].1 }
-  })
-
-  :fitted(layout) = cells.fit(boundary, targets, FitOptions { centering_rounds: 40 })
-    else fail Missed {}
-  layout.cells
-}
-
-fn points(cell: Cell) -> Text {
+fn points(cell: Region) -> Text {
   cell.corners.map(corner => "{corner.x.to_fixed(2)},{corner.y.to_fixed(2)}").join(" ")
 }
 
-fn draw_item(cell: Cell, color: Str) -> Html {
+fn draw_item(cell: Region, color: Str) -> Html {
   center = cell.center() else panic("every item has a share")
   size = (cell.area().sqrt() / 7.0).round()
   """
     <polygon points="{points(cell)}" fill="{color}" stroke="white" stroke-width="1.5"/>
-    <text x="{center.x.round()}" y="{(center.y + size / 3.0).round()}" font-size="{size}">{cell.site.label}</text>
+    <text x="{center.x.round()}" y="{(center.y + size / 3.0).round()}" font-size="{size}">{cell.label}</text>
 
     """
 }
 
 fn treemap() -> Html {
   disk = Boundary(List.filled_by(120, i => on_circle(i, 120)))
-  totals = budget.map(category => (category.name, category.items.sum(item => item.1)))
+  :fitted(layout) = cells.fit_tree(disk, budget) else fail Missed {}
   var shapes = List<Html>()
-  for at, region in split(disk, totals) {
-    category = budget[at]
-    for i, cell in split(Boundary(region.corners), category.items) {
-      shapes.push(draw_item(cell, "hsl({category.hue}, 60%, {66 + 4 * i}%)"))
+  for at, category in layout.regions.filter(region => region.depth == 0) {
+    for i, item in category.children {
+      shapes.push(draw_item(layout.regions[item], "hsl({hues[at]}, 60%, {66 + 4 * i}%)"))
     }
 
     shapes.push("""
-      <polygon points="{points(region)}" fill="none" stroke="white" stroke-width="7"/>
+      <polygon points="{points(category)}" fill="none" stroke="white" stroke-width="7"/>
 
       """)
   }

@@ -1,7 +1,13 @@
 test "the treemap has a shape for each category, and a labeled one for each item" {
   svg = treemap().text()
-  expect svg.count("<polygon") == budget.sum(category => 1 + category.items.size)
+  var shapes = 0
   for category in budget {
-    for (name, _) in category.items { expect svg.contains(">{name}</text>") }
+    :group(_, items) = category else panic("a category is a group")
+    shapes += 1 + items.size
+    for item in items {
+      expect item is :leaf(name, _) and svg.contains(">{name}</text>")
+    }
   }
+
+  expect svg.count("<polygon") == shapes
 }
