@@ -18,7 +18,7 @@ import ./geometry/exact { Seed }
 import ./geometry/ordering
 import ./geometry/polygons
 import ./pairs
-import ./trees/division { Division, Seam }
+import ./trees/division { Division, Seam, joins_two_cells }
 import ./trees/outline as outlines { Outline }
 import ./trees/touching
 
@@ -264,7 +264,7 @@ fn lay_out(boundary: Boundary, sites: [Site], target_areas: [F64], steps: Size) 
   Layout { cells, target_areas, area_errors, steps }
 }
 
-fn total_steps(earlier: Size, later: Size) -> Size {
+internal fn total_steps(earlier: Size, later: Size) -> Size {
   Size.of(earlier + later) else panic("no fit runs long enough to take 2^56 steps")
 }
 
@@ -404,7 +404,7 @@ spec fn are_cells_of_their_sites(boundary: Boundary, cells: [Cell]) -> Bool {
 }
 
 // Neighbors are mutual, and are listed once each in rising order. None is empty or the cell itself.
-spec fn has_sound_neighbors(cells: [Cell]) -> Bool {
+internal spec fn has_sound_neighbors(cells: [Cell]) -> Bool {
   every a, cell in cells {
     ordering.is_rising(cell.neighbors) and every b in cell.neighbors {
       b != a and b < cells.size and cells[b].neighbors.has(a) and cells[b].corners.size > 0

@@ -78,18 +78,75 @@ TreeError is Shown {
 // Gives each leaf its share of the boundary's area, inside a cell for each group that it's in.
 pub fn fit_tree(boundary: Boundary, nodes: [Node], options: TreeOptions = TreeOptions {}) -> TreeFit
     fails TreeError {
+  spec given = outlines.summaries(nodes, 0)
+
+  claim succeeds == are_usable_shares(given.map(node => node.share else 0.0))
+  claim if succeeds { is_region_per_node(result.layout().regions, given) }
+  claim if succeeds { has_sound_family(result.layout().regions) }
+  claim if succeeds { has_sound_siblings(result.layout().regions) }
+  claim if succeeds { has_sound_leaf_neighbors(result.layout().regions) }
+  claim if succeeds {
+    every region in result.layout().regions {
+      identical(region.area_error, region.area() - region.target_area)
+    }
+  }
+
+  claim if succeeds {
+    (result is :fitted(_)) == every region in result.layout().regions {
+      (region.area() - region.target_area).abs() <= options.tolerance * region.target_area
+    }
+  }
+
+  // A leaf's target is its share of the whole boundary, and a group's is that of its children.
+  claim if succeeds {
+    shares = given.map(node => node.share else 0.0)
+    largest = shares.max() else 0.0
+    total = math.exact_sum(shares.map(share => share / largest))
+    whole = polygons.area(boundary.corners)
+    every i, region in result.layout().regions {
+      if region.is_leaf {
+        identical(region.target_area, area_of_share(shares[i], largest, total, whole))
+      }
+    }
+  }
+
+  claim if succeeds { has_summed_targets(result.layout().regions) }
+
   outline = Outline(nodes)
   shares = leaf_shares(outline)
-  fractions = fractions_of_total(shares)
-  target_areas = outline.sum_up(List.filled_by(shares.size, i => {
-    target_area(boundary, shares[i], fractions[i])
-  }))
-
+  target_areas = node_targets(boundary, outline, shares)
   nesting = nest(boundary, outline, group_shares(outline, shares), target_areas, options)
-  neighbors = pairs.partners(shares.size, nesting.seams.map(seam => (seam.a, seam.b)))
-  leaf_pairs = touching.leaf_pairs(outline, nesting.polygons, nesting.seams, boundary.resolution)
-  leaf_neighbors = pairs.partners(shares.size, leaf_pairs)
-  regions = List.filled_by(outline.entries.size, i => {
+  regions = regions_of(outline, nesting, target_areas, boundary.resolution)
+  is_within = regions.all(each => each.area_error.abs() <= options.tolerance * each.target_area)
+  layout = TreeLayout { regions, steps: nesting.steps }
+  if is_within { return :fitted(layout) }
+  if nesting.has_run_out { :out_of_steps(layout) } else { :stalled(layout) }
+}
+
+fn regions_of(
+  outline: Outline,
+  nesting: Division,
+  target_areas: [F64],
+  resolution: F64,
+) -> List<Region> {
+  proved require target_areas.size == outline.entries.size and is_nesting_of(outline, nesting)
+  claim result.size == outline.entries.size and every i, region in result {
+    entry = outline.entries[i]
+    region.label == entry.label
+      and region.is_leaf == (entry.share is not none)
+      and region.depth == entry.depth
+      and region.parent == entry.parent
+      and identical(region.children, outline.children[i])
+      and identical(region.target_area, target_areas[i])
+      and identical(region.area_error, region.area() - region.target_area)
+  }
+
+  claim has_sound_siblings(result)
+  claim has_sound_leaf_neighbors(result)
+
+  neighbors = sibling_lists(outline, nesting)
+  leaf_neighbors = leaf_lists(outline, nesting, resolution)
+  List.filled_by(outline.entries.size, i => {
     entry = outline.entries[i]
     Region {
       label: entry.label,
@@ -104,19 +161,42 @@ pub fn fit_tree(boundary: Boundary, nodes: [Node], options: TreeOptions = TreeOp
       leaf_neighbors: leaf_neighbors[i],
     }
   })
+}
 
-  layout = TreeLayout { regions, steps: nesting.steps }
-  if layout.regions.all(
-    region => region.area_error.abs() <= options.tolerance * region.target_area
-  ) {
-    return :fitted(layout)
+fn sibling_lists(outline: Outline, nesting: Division) -> List<List<Size>> {
+  proved require is_nesting_of(outline, nesting)
+  claim result.size == outline.entries.size and every a, list in result {
+    ordering.is_rising(list) and every b in list {
+      b != a
+        and b < result.size
+        and result[b].has(a)
+        and nesting.polygons[b].size > 0
+        and outline.entries[b].parent == outline.entries[a].parent
+    }
   }
 
-  if nesting.has_run_out { :out_of_steps(layout) } else { :stalled(layout) }
+  pairs.partners(outline.entries.size, nesting.seams.map(seam => (seam.a, seam.b)))
+}
+
+fn leaf_lists(outline: Outline, nesting: Division, resolution: F64) -> List<List<Size>> {
+  proved require is_nesting_of(outline, nesting)
+  claim result.size == outline.entries.size and every a, list in result {
+    ordering.is_rising(list) and every b in list {
+      b != a and touching.is_drawn_leaf(b, outline, nesting.polygons) and result[b].has(a)
+    }
+  }
+
+  found = touching.leaf_pairs(outline, nesting.polygons, nesting.seams, resolution)
+  pairs.partners(outline.entries.size, found)
 }
 
 // Checks the tree, and returns each node's own share. A group's is 0.
 fn leaf_shares(outline: Outline) -> List<F64> fails TreeError {
+  claim succeeds == are_usable_shares(outline.entries.map(entry => entry.share else 0.0))
+  claim if succeeds {
+    identical(result, outline.entries.map(entry => entry.share else 0.0))
+  }
+
   if outline.entries.is_empty() { fail :no_nodes }
   shares = outline.entries.map(entry => entry.share else 0.0)
   if shares.find_where(share => not (0.0 <= share < F64.infinity())) is some(i) {
@@ -125,6 +205,23 @@ fn leaf_shares(outline: Outline) -> List<F64> fails TreeError {
 
   if not shares.any(share => share > 0.0) { fail :no_shares }
   shares
+}
+
+fn node_targets(boundary: Boundary, outline: Outline, shares: [F64]) -> List<F64> {
+  require shares.size == outline.entries.size > 0
+  claim result.size == shares.size and every i, entry in outline.entries {
+    identical(
+      result[i],
+      if entry.share is none {
+        math.exact_sum(outline.children[i].map(child => result[child]))
+      } else {
+        target_area(boundary, shares[i], fractions_of_total(shares)[i])
+      },
+    )
+  }
+
+  fractions = fractions_of_total(shares)
+  outline.sum_up(List.filled_by(shares.size, i => target_area(boundary, shares[i], fractions[i])))
 }
 
 // Returns the shares with each group's filled in. They're scaled so that no sum overflows, and by a
@@ -146,10 +243,15 @@ fn nest(
   options: TreeOptions,
 ) -> Division {
   require shares.size == target_areas.size == outline.entries.size
+  claim is_nesting_of(outline, result)
 
   heights = outline.heights()
   var all = Division { polygons: List.filled(shares.size, List<Point>()) }
-  for parent in [none] + ordering.indexes(shares.size).map(i => some(i)) {
+  for turn in 0..shares.size + 1 {
+    invariant is_nesting_of(outline, all)
+    invariant every seam in all.seams { (outline.entries[seam.a].parent else -1) + 1 < turn }
+
+    parent = Size.of(turn - 1)  // The top-level nodes have none.
     siblings = if parent is some(i) { outline.children[i] } else { outline.top }
     cell = if parent is some(i) { all.polygons[i] } else { boundary.corners }
     if siblings.is_empty() { continue }
@@ -167,12 +269,7 @@ fn nest(
       centering_rounds: options.centering_rounds,
     })
 
-    all.steps = total_steps(all.steps, division.steps)
-    all.has_run_out = all.has_run_out or division.has_run_out
-    for at, corners in division.polygons { all.polygons[siblings[at]] = corners }
-    for seam in division.seams {
-      all.seams.push(Seam { ..seam, a: siblings[seam.a], b: siblings[seam.b] })
-    }
+    all.place(division, siblings)
   }
 
   all
@@ -190,4 +287,77 @@ fn tolerance_for_group(
 
   // A group that has missed has none left, but is still divided as closely as the others.
   Tolerance.of(rest / parts) else Tolerance.of(tolerance / parts) else tolerance
+}
+
+// The claims above are written in these terms.
+
+spec fn are_usable_shares(shares: [F64]) -> Bool {
+  (any share in shares { share > 0.0 })
+    and every share in shares { share >= 0.0 and share.is_finite() }
+}
+
+spec fn is_nesting_of(outline: Outline, nesting: Division) -> Bool {
+  nesting.polygons.size == outline.entries.size and every seam in nesting.seams {
+    joins_two_cells(seam, nesting.polygons)
+      and outline.entries[seam.a].parent == outline.entries[seam.b].parent
+  }
+}
+
+spec fn is_region_per_node(regions: [Region], given: [outlines.Summary]) -> Bool {
+  regions.size == given.size and every i, region in regions {
+    region.label == given[i].label
+      and region.depth == given[i].depth
+      and region.is_leaf == (given[i].share is not none)
+  }
+}
+
+// A node's parent is the last group before it that's a level up. It lists just those that name it.
+spec fn has_sound_family(regions: [Region]) -> Bool {
+  every i, region in regions {
+    ordering.is_rising(region.children)
+      and (every child in region.children { child < regions.size and regions[child].parent == i })
+      and if region.parent is some(p) {
+        p < i
+          and not regions[p].is_leaf
+          and regions[p].children.has(i)
+          and region.depth == regions[p].depth + 1
+          and every between in p + 1..i { regions[between].depth >= region.depth }
+      } else {
+        region.depth == 0
+      }
+  }
+}
+
+spec fn has_sound_siblings(regions: [Region]) -> Bool {
+  every a, region in regions {
+    ordering.is_rising(region.neighbors) and every b in region.neighbors {
+      b != a
+        and b < regions.size
+        and regions[b].neighbors.has(a)
+        and regions[b].corners.size > 0
+        and regions[b].parent == region.parent
+    }
+  }
+}
+
+spec fn has_sound_leaf_neighbors(regions: [Region]) -> Bool {
+  every a, region in regions {
+    ordering.is_rising(region.leaf_neighbors) and every b in region.leaf_neighbors {
+      b != a
+        and b < regions.size
+        and regions[b].leaf_neighbors.has(a)
+        and regions[b].corners.size > 0
+        and regions[b].is_leaf
+    }
+  }
+}
+
+spec fn has_summed_targets(regions: [Region]) -> Bool {
+  every region in regions {
+    region.is_leaf
+      or identical(
+        region.target_area,
+        math.exact_sum(region.children.map(child => regions[child].target_area)),
+      )
+  }
 }

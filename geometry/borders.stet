@@ -92,6 +92,8 @@ pub type Touch { corners: Span = Span {}, sides: Span = Span {} }
 pub fn Touch.is_empty(self) -> Bool { @corners.start > @corners.end }
 
 pub fn Border.touch(self, polygon: [Point], resolution: F64) -> Touch {
+  claim polygon.size > 0 or result.is_empty()
+
   slack = slack_for(resolution)
   var touch = Touch {}
   for i, corner in polygon {

@@ -1,10 +1,10 @@
 // Divides one cell among some siblings.
 
 import ../boundary as boundaries { Boundary }
-import ../cells { Cell, FitOptions, Target }
+import ../cells { Cell, Fit, FitOptions, Target }
 import ../geometry/borders { Border }
 import ../geometry/exact { Point, Seed }
-import ../geometry/ordering
+import ../geometry/ordering { are_distinct_indexes }
 import ./sowing
 
 // There's a polygon for each sibling, in the same order.
@@ -15,10 +15,14 @@ pub data Division {
   has_run_out: Bool = false,
 }
 
-// The siblings at indexes a and b meet along this border. The first is a.
+// The siblings at indexes a and b meet along this border.
 pub data Seam { a: Size, b: Size, border: Border }
 
-// The cell is a part of the whole boundary, and may be empty. No share is above 2^56.
+pub spec fn joins_two_cells(seam: Seam, polygons: [List<Point>]) -> Bool {
+  seam.a < seam.b < polygons.size and polygons[seam.a].size > 0 and polygons[seam.b].size > 0
+}
+
+// The cell is a part of the whole boundary, and may be empty. The shares' sum has to be finite.
 pub fn Division.new(
   whole: Boundary,
   cell: [Point],
@@ -26,17 +30,23 @@ pub fn Division.new(
   options: FitOptions,
 ) -> Division {
   claim result.polygons.size == shares.size
+  claim every seam in result.seams { joins_two_cells(seam, result.polygons) }
 
   var division = Division { polygons: List.filled(shares.size, List<Point>()) }
   boundary = boundaries.part_of(whole, cell) else return division
   largest = shares.find_max_by(share => share) else return division
   members = drawable(boundary, shares)
   if members.size > 1 and fitted(boundary, members.map(i => shares[i]), options) is some(fit) {
-    division.steps = fit.layout().steps
-    division.has_run_out = fit is :out_of_steps(_)
-    for at, found in fit.layout().cells { division.polygons[members[at]] = found.corners }
-    division.seams = seams_among(fit.layout().cells, boundary.resolution)
-      .map(seam => Seam { ..seam, a: members[seam.a], b: members[seam.b] })
+    found = fit.layout().cells
+    division.place(
+      Division {
+        polygons: found.map(each => each.corners),
+        seams: seams_among(found, boundary.resolution),
+        steps: fit.layout().steps,
+        has_run_out: fit is :out_of_steps(_),
+      },
+      members,
+    )
   }
 
   // It's an only child, or else the cell is too thin to divide.
@@ -49,15 +59,50 @@ pub fn Division.new(
   division
 }
 
+// Makes a group's division a part of this one, with its siblings at the given indexes.
+pub fn Division.place(edit self, group: Division, indexes: [Size]) {
+  proved require indexes.size == group.polygons.size and ordering.is_rising(indexes)
+  proved require every i in indexes { i < @polygons.size }
+  proved require every seam in group.seams { joins_two_cells(seam, group.polygons) }
+  claim @polygons.size == old @polygons.size and every i in 0..@polygons.size {
+    indexes.has(i) or @polygons[i].size == (old @polygons)[i].size
+  }
+
+  claim every seam in @seams {
+    (any earlier in old @seams { earlier.a == seam.a and earlier.b == seam.b })
+      or (joins_two_cells(seam, @polygons) and indexes.has(seam.a) and indexes.has(seam.b))
+  }
+
+  for at, corners in group.polygons {
+    invariant @polygons.size == old @polygons.size and every i in 0..@polygons.size {
+      indexes.has(i) or @polygons[i].size == (old @polygons)[i].size
+    }
+
+    invariant every k in 0..at { @polygons[indexes[k]].size == group.polygons[k].size }
+
+    @polygons[indexes[at]] = corners
+  }
+
+  @seams.append(group.seams.map(seam => Seam { ..seam, a: indexes[seam.a], b: indexes[seam.b] }))
+  @steps = cells.total_steps(@steps, group.steps)
+  @has_run_out = @has_run_out or group.has_run_out
+}
+
 // Returns the indexes of the shares that could have a cell. Any cell that's smaller than the
 // resolution squared is a sliver, and chasing one would only squeeze the others.
 fn drawable(boundary: Boundary, shares: [F64]) -> List<Size> {
+  claim ordering.is_rising(result) and every i in result { i < shares.size }
+
   least = shares.sum() * (boundary.resolution.powi(2) / boundary.area)
   ordering.indexes(shares.size).filter(i => shares[i] > least)
 }
 
 // Returns none if the boundary is so small that two starting positions round to the same point.
-fn fitted(boundary: Boundary, shares: [F64], options: FitOptions) -> cells.Fit? {
+fn fitted(boundary: Boundary, shares: [F64], options: FitOptions) -> Fit? {
+  claim if result is some(fit) {
+    fit.layout().cells.size == shares.size and cells.has_sound_neighbors(fit.layout().cells)
+  }
+
   positions = sowing.positions(boundary, shares)
   targets = List.filled_by(shares.size, i => {
     Target { label: "", position: positions[i], share: shares[i] }
@@ -67,6 +112,13 @@ fn fitted(boundary: Boundary, shares: [F64], options: FitOptions) -> cells.Fit? 
 }
 
 fn seams_among(found: [Cell], resolution: F64) -> List<Seam> {
+  proved require cells.has_sound_neighbors(found)
+  claim every seam in result {
+    seam.a < seam.b < found.size
+      and found[seam.a].corners.size > 0
+      and found[seam.b].corners.size > 0
+  }
+
   seeds = found.map(cell => Seed { position: cell.site.position, weight: cell.site.weight })
   var seams = List<Seam>()
   for a, cell in found {
