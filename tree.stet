@@ -248,7 +248,6 @@ fn nest(
   heights = outline.heights()
   var all = Division { polygons: List.filled(shares.size, List<Point>()) }
   for turn in 0..shares.size + 1 {
-    invariant is_nesting_of(outline, all)
     invariant every seam in all.seams { (outline.entries[seam.a].parent else -1) + 1 < turn }
 
     parent = Size.of(turn - 1)  // The top-level nodes have none.

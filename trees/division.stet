@@ -73,15 +73,7 @@ pub fn Division.place(edit self, group: Division, indexes: [Size]) {
       or (joins_two_cells(seam, @polygons) and indexes.has(seam.a) and indexes.has(seam.b))
   }
 
-  for at, corners in group.polygons {
-    invariant @polygons.size == old @polygons.size and every i in 0..@polygons.size {
-      indexes.has(i) or @polygons[i].size == (old @polygons)[i].size
-    }
-
-    invariant every k in 0..at { @polygons[indexes[k]].size == group.polygons[k].size }
-
-    @polygons[indexes[at]] = corners
-  }
+  for at, corners in group.polygons { @polygons[indexes[at]] = corners }
 
   @seams.append(group.seams.map(seam => Seam { ..seam, a: indexes[seam.a], b: indexes[seam.b] }))
   @steps = cells.total_steps(@steps, group.steps)

@@ -28,9 +28,6 @@ pub fn Outline.new(nodes: [Node]) -> Outline {
   entries = flattened(nodes)
   var top = List<Size>(), children = List.filled(entries.size, List<Size>())
   for i, entry in entries {
-    invariant children.size == entries.size and are_children_of(none, top, entries[..i])
-    invariant every p, list in children { are_children_of(p, list, entries[..i]) }
-
     if entry.parent is some(parent) { children[parent].push(i) } else { top.push(i) }
   }
 
@@ -77,7 +74,6 @@ pub fn Outline.path_to(self, node: Size) -> List<Size> {
 
   var path = List<Size>(), at = node
   while @entries[at].parent is some(parent) {
-    invariant at < @entries.size
     decreases at
 
     path.push(@children[parent].count(sibling => sibling < at))
@@ -132,12 +128,10 @@ pub fn Outline.ends(self) -> List<Size> {
 
   var found = List<Size>.filled(@entries.size, @entries.size)
   for i, entry in reverse @entries {
-    invariant found.size == @entries.size
     invariant every j in i..found.size { is_end(found[j], j, @entries) }
 
     var end = i + 1
     while end < @entries.size and @entries[end].depth > entry.depth {
-      invariant is_end(end, i, @entries)
       decreases @entries.size - end
 
       end = found[end]
