@@ -123,13 +123,14 @@ pub fn fit_tree(boundary: Boundary, nodes: [Node], options: TreeOptions = TreeOp
   if nesting.has_run_out { :out_of_steps(layout) } else { :stalled(layout) }
 }
 
+// allow(slow-guard): It's one pass, and importers would prove a `proved require` again.
 fn regions_of(
   outline: Outline,
   nesting: Division,
   target_areas: [F64],
   resolution: F64,
 ) -> List<Region> {
-  proved require target_areas.size == outline.entries.size and is_nesting_of(outline, nesting)
+  require target_areas.size == outline.entries.size and is_nesting_of(outline, nesting)
   claim result.size == outline.entries.size and every i, region in result {
     entry = outline.entries[i]
     region.label == entry.label
@@ -164,7 +165,7 @@ fn regions_of(
 }
 
 fn sibling_lists(outline: Outline, nesting: Division) -> List<List<Size>> {
-  proved require is_nesting_of(outline, nesting)
+  require is_nesting_of(outline, nesting)
   claim result.size == outline.entries.size and every a, list in result {
     ordering.is_rising(list) and every b in list {
       b != a
@@ -179,7 +180,7 @@ fn sibling_lists(outline: Outline, nesting: Division) -> List<List<Size>> {
 }
 
 fn leaf_lists(outline: Outline, nesting: Division, resolution: F64) -> List<List<Size>> {
-  proved require is_nesting_of(outline, nesting)
+  require is_nesting_of(outline, nesting)
   claim result.size == outline.entries.size and every a, list in result {
     ordering.is_rising(list) and every b in list {
       b != a and touching.is_drawn_leaf(b, outline, nesting.polygons) and result[b].has(a)
@@ -274,6 +275,14 @@ fn nest(
   all
 }
 
+// Whether there's a polygon for each node, and each seam is between two siblings that have cells.
+fn is_nesting_of(outline: Outline, nesting: Division) -> Bool {
+  nesting.polygons.size == outline.entries.size and nesting.seams.all(seam => {
+    joins_two_cells(seam, nesting.polygons)
+      and outline.entries[seam.a].parent == outline.entries[seam.b].parent
+  })
+}
+
 // Children inherit their group's error, so only the rest of the tolerance is theirs to use. That's
 // split evenly among this division, those below it, and a margin for rounding.
 fn tolerance_for_group(
@@ -293,13 +302,6 @@ fn tolerance_for_group(
 spec fn are_usable_shares(shares: [F64]) -> Bool {
   (any share in shares { share > 0.0 })
     and every share in shares { share >= 0.0 and share.is_finite() }
-}
-
-spec fn is_nesting_of(outline: Outline, nesting: Division) -> Bool {
-  nesting.polygons.size == outline.entries.size and every seam in nesting.seams {
-    joins_two_cells(seam, nesting.polygons)
-      and outline.entries[seam.a].parent == outline.entries[seam.b].parent
-  }
 }
 
 spec fn is_region_per_node(regions: [Region], given: [outlines.Summary]) -> Bool {

@@ -18,7 +18,7 @@ pub data Division {
 // The siblings at indexes a and b meet along this border.
 pub data Seam { a: Size, b: Size, border: Border }
 
-pub spec fn joins_two_cells(seam: Seam, polygons: [List<Point>]) -> Bool {
+pub fn joins_two_cells(seam: Seam, polygons: [List<Point>]) -> Bool {
   seam.a < seam.b < polygons.size and polygons[seam.a].size > 0 and polygons[seam.b].size > 0
 }
 
@@ -60,20 +60,29 @@ pub fn Division.new(
 }
 
 // Makes a group's division a part of this one, with its siblings at the given indexes.
+// allow(slow-guard): It's one pass, and importers would prove a `proved require` again.
 pub fn Division.place(edit self, group: Division, indexes: [Size]) {
-  proved require indexes.size == group.polygons.size and ordering.is_rising(indexes)
-  proved require every i in indexes { i < @polygons.size }
-  proved require every seam in group.seams { joins_two_cells(seam, group.polygons) }
+  require indexes.size == group.polygons.size
+  require every i in indexes { i < @polygons.size }
+  require every seam in group.seams { joins_two_cells(seam, group.polygons) }
   claim @polygons.size == old @polygons.size and every i in 0..@polygons.size {
     indexes.has(i) or @polygons[i].size == (old @polygons)[i].size
   }
 
-  claim every seam in @seams {
-    (any earlier in old @seams { earlier.a == seam.a and earlier.b == seam.b })
-      or (joins_two_cells(seam, @polygons) and indexes.has(seam.a) and indexes.has(seam.b))
+  claim if ordering.is_rising(indexes) {
+    every seam in @seams {
+      (any earlier in old @seams { earlier.a == seam.a and earlier.b == seam.b })
+        or (joins_two_cells(seam, @polygons) and indexes.has(seam.a) and indexes.has(seam.b))
+    }
   }
 
-  for at, corners in group.polygons { @polygons[indexes[at]] = corners }
+  for at, corners in group.polygons {
+    invariant if ordering.is_rising(indexes) {
+      every k in 0..at { @polygons[indexes[k]].size == group.polygons[k].size }
+    }
+
+    @polygons[indexes[at]] = corners
+  }
 
   @seams.append(group.seams.map(seam => Seam { ..seam, a: indexes[seam.a], b: indexes[seam.b] }))
   @steps = cells.total_steps(@steps, group.steps)
@@ -103,9 +112,13 @@ fn fitted(boundary: Boundary, shares: [F64], options: FitOptions) -> Fit? {
   cells.fit(boundary, targets, options) catch _ { return none }
 }
 
+// allow(slow-guard): It's one pass, and importers would prove a `proved require` again.
 fn seams_among(found: [Cell], resolution: F64) -> List<Seam> {
-  proved require cells.has_sound_neighbors(found)
-  claim every seam in result {
+  require every cell in found {
+    every b in cell.neighbors { b < found.size }
+  }
+
+  claim not cells.has_sound_neighbors(found) or every seam in result {
     seam.a < seam.b < found.size
       and found[seam.a].corners.size > 0
       and found[seam.b].corners.size > 0

@@ -14,7 +14,10 @@ pub type Outline {
   pub readonly entries: List<Entry>,
   pub readonly top: List<Size>,
   pub readonly children: List<List<Size>>,
+  // The index just past each node's last descendant.
+  pub readonly ends: List<Size>,
 }
+  claim are_ends(@ends, @entries)
   claim has_sound_parents(@entries) and @children.size == @entries.size
   claim are_children_of(none, @top, @entries)
   claim every i, list in @children { are_children_of(i, list, @entries) }
@@ -31,7 +34,7 @@ pub fn Outline.new(nodes: [Node]) -> Outline {
     if entry.parent is some(parent) { children[parent].push(i) } else { top.push(i) }
   }
 
-  Outline { entries, top, children }
+  Outline { ends: ends_of(entries), entries, top, children }
 }
 
 fn flattened(nodes: [Node]) -> List<Entry> {
@@ -66,6 +69,26 @@ fn flattened(nodes: [Node]) -> List<Entry> {
   }
 
   entries
+}
+
+fn ends_of(entries: [Entry]) -> List<Size> {
+  claim are_ends(result, entries)
+
+  var found = List<Size>.filled(entries.size, entries.size)
+  for i, entry in reverse entries {
+    invariant every j in i..found.size { is_end(found[j], j, entries) }
+
+    var end = i + 1
+    while end < entries.size and entries[end].depth > entry.depth {
+      decreases entries.size - end
+
+      end = found[end]
+    }
+
+    found[i] = end
+  }
+
+  found
 }
 
 // Returns the child indexes that lead from the top-level list to a node.
@@ -117,27 +140,6 @@ pub fn Outline.heights(self) -> List<Size> {
 
     below = children.map(child => found[child]).max() else 0
     found[i] = if children.size > 1 { below + 1 } else { below }
-  }
-
-  found
-}
-
-// Returns, for each node, the index just past its last descendant.
-pub fn Outline.ends(self) -> List<Size> {
-  claim are_ends(result, @entries)
-
-  var found = List<Size>.filled(@entries.size, @entries.size)
-  for i, entry in reverse @entries {
-    invariant every j in i..found.size { is_end(found[j], j, @entries) }
-
-    var end = i + 1
-    while end < @entries.size and @entries[end].depth > entry.depth {
-      decreases @entries.size - end
-
-      end = found[end]
-    }
-
-    found[i] = end
   }
 
   found

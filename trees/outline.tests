@@ -11,7 +11,7 @@ test "each group is listed just before its descendants" {
   expect outline.entries.map(entry => entry.label).join("") == "abcdefg"
   expect outline.entries.map(entry => entry.depth) == [0, 1, 1, 2, 2, 0, 0]
   expect outline.entries.map(entry => entry.parent) == [none, 0, 0, 2, 2, none, none]
-  expect outline.ends() == [5, 2, 5, 4, 5, 6, 7]
+  expect outline.ends == [5, 2, 5, 4, 5, 6, 7]
   expect outline.heights() == [2, 0, 1, 0, 0, 0, 0]
   expect outline.top == [0, 5, 6]
   expect outline.children == [[1, 2], [], [3, 4], [], [], [], []]

@@ -4,9 +4,10 @@
 import ../geometry/borders { Border, Touch }
 import ../geometry/exact { Point }
 import ./division { Seam }
-import ./outline { Outline, are_ends }
+import ./outline { Outline }
 
 // Returns each pair once. There's a cell for each node, and the seams are those of every group.
+// allow(slow-guard): It's one pass, and importers would prove a `proved require` again.
 pub fn leaf_pairs(
   outline: Outline,
   cells: [List<Point>],
@@ -14,7 +15,7 @@ pub fn leaf_pairs(
   resolution: F64,
 ) -> List<(Size, Size)> {
   require cells.size == outline.entries.size
-  proved require every seam in seams {
+  require every seam in seams {
     seam.a < seam.b < cells.size and outline.entries[seam.a].depth == outline.entries[seam.b].depth
   }
 
@@ -24,11 +25,10 @@ pub fn leaf_pairs(
       and is_drawn_leaf(pair.1, outline, cells)
   }
 
-  ends = outline.ends()
   var pairs = List<(Size, Size)>()
   for seam in seams {
-    near = leaves_along(seam.border, seam.a, outline, ends, cells, resolution)
-    far = leaves_along(seam.border, seam.b, outline, ends, cells, resolution)
+    near = leaves_along(seam.border, seam.a, outline, cells, resolution)
+    far = leaves_along(seam.border, seam.b, outline, cells, resolution)
     for (a, first) in near {
       for (b, second) in far {
         if seam.border.overlap(first, second, resolution) is not none { pairs.push((a, b)) }
@@ -51,22 +51,21 @@ fn leaves_along(
   border: Border,
   node: Size,
   outline: Outline,
-  ends: [Size],
   cells: [List<Point>],
   resolution: F64,
 ) -> List<(Size, Touch)> {
-  proved require are_ends(ends, outline.entries) and node < cells.size == ends.size
+  require node < cells.size == outline.entries.size
   claim every leaf in result {
-    node <= leaf.0 < ends[node] and is_drawn_leaf(leaf.0, outline, cells)
+    node <= leaf.0 < outline.ends[node] and is_drawn_leaf(leaf.0, outline, cells)
   }
 
   var found = List<(Size, Touch)>(), at = node
-  while at < ends[node] {
-    decreases ends.size - at
+  while at < outline.ends[node] {
+    decreases cells.size - at
 
     touch = border.touch(cells[at], resolution)
     if touch.is_empty() {
-      at = ends[at]  // Nothing inside it can reach the border either.
+      at = outline.ends[at]  // Nothing inside it can reach the border either.
     } else {
       if outline.entries[at].share is not none { found.push((at, touch)) }
       at += 1
