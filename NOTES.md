@@ -37,8 +37,9 @@ In a tree:
 - A leaf's target is its share of all the leaves' shares, times the whole boundary's area. A group's is that of its leaves together.
 - Siblings are the power cells of their parent's cell, or of the boundary, and an only child gets all of it. A group that misses its area is still divided.
 - The options apply within each group, and centering defaults to 20 rounds. Depth alone doesn't make an ordinary tree miss.
-- A tree that misses is out of steps if any group ran out, and otherwise stalled.
+- A tree that misses is out of steps if any group ran out, and otherwise stalled. Each group aims closer than the tolerance, and runs out if its last tuning uses all of its steps short of that aim.
 - A node lists the siblings that it borders, and a leaf also lists all the leaves that it borders. Short borders are judged at the whole boundary's resolution.
 - A leaf with share 0 is empty, as is a group with no share above 0 inside it, and everything inside an empty cell. Empty nodes have no neighbors.
-- If a group's cell is too thin to divide, its largest child gets it, or the first of those that tie.
+- If a group's cell is too thin to divide, its largest child gets it, or the first of those that tie. A cell is too thin when dividing it would leave that child nothing, or when its children's starting positions round to the same point.
+- Any other child whose part of its parent's cell is no more than the resolution squared is empty, even with no steps allowed.
 - An empty top-level list is refused, as is a tree with no share above 0, and a share that's negative or isn't finite. The first such leaf is named by its path of child indexes.

@@ -35,7 +35,42 @@ beans has 2000, beside wheat and herbs
 herbs has 1000, beside wheat and beans
 ```
 
-demo/main.stet draws a nested treemap, in which each cell is the boundary for the next level. Build and run it with `stet build demo/main.stet -o tmp/demo && tmp/demo > tmp/treemap.svg`.
+For a treemap, pass `fit_tree` the whole tree. It needs no positions:
+
+```stet
+import local/cells { Boundary, Node }
+
+fn main() -> u8 {
+  budget: List<Node> = [
+    :group("Home", [:leaf("Rent", 6.0), :leaf("Power", 2.0)]),
+    :group("Food", [:leaf("Groceries", 3.0), :leaf("Dining", 1.0)]),
+  ]
+
+  :fitted(layout) = cells.fit_tree(Boundary.rectangle(100.0, 60.0), budget) else {
+    Log.line("the areas couldn't be met")
+    return 1
+  }
+
+  for region in layout.regions {
+    others = if region.is_leaf { region.leaf_neighbors } else { region.neighbors }
+    beside = others.map(i => layout.regions[i].label).join(" and ")
+    indent = "  ".repeat(region.depth)
+    Console.print("{indent}{region.label} has {region.area().round()}, beside {beside}")
+  }
+
+  0
+}
+```
+```text
+Home has 4000, beside Food
+  Rent has 3000, beside Power and Groceries and Dining
+  Power has 1000, beside Rent and Groceries
+Food has 2000, beside Home
+  Groceries has 1500, beside Rent and Power and Dining
+  Dining has 500, beside Rent and Groceries
+```
+
+demo/main.stet draws a larger budget. Build and run it with `stet build demo/main.stet -o tmp/demo && tmp/demo > tmp/treemap.svg`.
 
 ## Calls
 | Call | What it does |
@@ -44,6 +79,7 @@ demo/main.stet draws a nested treemap, in which each cell is the boundary for th
 | `divide(boundary, sites)` | Returns a cell for each `Site { label, position, weight }`, in the same order. |
 | `relax(boundary, sites, rounds)` | The same, after moving each site to its cell's center `rounds` times. The weights don't change. |
 | `fit(boundary, targets, options)` | Finds the weights that give each `Target { label, position, share }` its share of the area. Shares are in any unit. |
+| `fit_tree(boundary, nodes, options)` | Gives each leaf of a tree its share of the area, inside its group's cell. See [Trees](#trees). |
 
 A `Cell` has its `site`, its `corners` (counterclockwise if y points up, and none if it's empty), the indexes of its `neighbors`, and `area()`, `center()` and `is_empty()`. Sites may be outside the boundary, and a site needn't be inside its own cell.
 
@@ -65,6 +101,27 @@ Bad input fails with a `BoundaryError` or a `SiteError`. That's an outline that 
 
 On one core, `divide` takes about 3 seconds for a million scattered sites. `fit` takes about 0.1 seconds for 3,000 and 2 seconds for 50,000, or up to ten times that if they're tightly clustered and their shares are very uneven. A cell's cost grows with the square of its number of sides, counting any that the boundary cuts off, so one with 40,000 takes 3 seconds. Each cell that reaches the boundary, or is outside it, also pays for all of its corners, so 40,000 such cells in a boundary of 40,000 corners take 10 seconds.
 
+## Trees
+A `Node` is `:leaf(label, share)` or `:group(label, children)`. Leaves and groups may be siblings, to any depth. `fit_tree` returns a `TreeLayout` with the total of the `steps`, and a flat list of `regions`: one for each node, in your order, each group just before its descendants. They refer to each other by index.
+
+| A `Region` has | Meaning |
+|-|-|
+| `label`, `is_leaf`, `depth`, `parent`, `children` | Its place in the tree. A top-level node has depth 0 and no parent |
+| `corners`, `area()`, `center()`, `is_empty()` | Its convex cell, as for a `Cell` |
+| `target_area`, `area_error` | Its share of the whole boundary, and its area minus that |
+| `neighbors` | The siblings that it borders |
+| `leaf_neighbors` | For a leaf, all the leaves that it borders, in any group |
+
+The verdict is `:fitted` when every node, at every depth, is within the tolerance of its own target. Otherwise it's `:out_of_steps` if any group ran out, or else `:stalled`. `.layout()` works on all three.
+
+`TreeOptions` has the same three options as `FitOptions`, but `centering_rounds` defaults to 20. The steps and rounds are for each group. Each group is tuned more closely than the tolerance, to leave room for those inside it. Centering can't round a cell that's much smaller than its few siblings, which ends up as a corner or a thin slice.
+
+A node with no share above 0 is empty. So is one that's too small to draw, which is a miss. At the default tolerance, a leaf under about 1e-14 of the whole can stall a tree, and one under about 1e-20 now and then makes its larger siblings miss too.
+
+A bad tree fails with a `TreeError`: `:no_nodes`, `:no_shares`, or `:bad_share(path)` with the child indexes that lead to the first share that's negative or isn't finite.
+
+On one core, 10,000 leaves in groups of ten take about a second, 100,000 take 11 seconds, and a tree that's 1,000 deep takes 0.3. Shares that differ a millionfold take twice as long in groups of ten. They cost more in large groups: those 10,000 leaves take 10 seconds in groups of 100, and 30 in one group.
+
 ## What's proved
 These hold for every call that returns. The proofs take Stet's own libraries as given.
 - Every site gets exactly one cell, in the caller's order and with its label.
@@ -78,6 +135,13 @@ These hold for every call that returns. The proofs take Stet's own libraries as 
 - `divide`, `relax` and `fit` refuse the bad sites listed above, and no others.
 - A boundary's corners are some of those that you gave. `Boundary` fails with `:bad_corner` exactly when one isn't finite or is beyond 1e100.
 
+For `fit_tree`:
+- Every node gets exactly one region, in order, with its label, its depth and the right parent and children.
+- It says `:fitted` exactly when every region's `area()` is within the tolerance of its `target_area`. That's checked on every call. Each `area_error` is the difference of those two.
+- A leaf's `target_area` is its share of the whole boundary, by the same formula as in `fit`. A group's is the sum of its children's, rounded once.
+- Both kinds of neighbors are mutual, and are listed once each in rising order. `neighbors` has only siblings, `leaf_neighbors` has only leaves, and neither has the region itself or an empty one. Whether the right ones are listed is only tested.
+- It refuses a tree with a bad share or with none above 0, and no others. Which error it gives is only tested.
+
 It's also proved that every call ends, and that no index, integer sum or conversion in this package's code can panic. That leaves running out of memory, a `Tolerance` that's out of range, and five calls of `panic`, whose conditions are checked at run time. Three would mean a broken triangulation, one a number that overflowed, and one a fit of 2^56 steps.
 
 ## What's only tested
@@ -89,7 +153,9 @@ The geometry is tested against the definition, on scattered sites, lattices full
 - A share of 0 gets an empty cell, and centering brings sites near their cells' centers.
 - An error names the right site or corner.
 - Convex outlines are accepted, and dented or crossed ones are refused. That's tried on generated outlines, and on every path of up to five different corners on a 3 by 3 grid.
+- In a tree, a group's children cover its cell without overlap, an only child gets all of it, and a cell that's too thin to divide goes to the largest child.
+- Ordinary trees succeed, even 1,000 deep, and their leaves are roundish. The count of their steps, and the choice between `:out_of_steps` and `:stalled`, are right.
 - No input reaches the first four of those panics.
 
 ## How it works
-diagram.stet clips each cell against its rivals in a regular triangulation, which geometry/ builds with exact tests. slivers.stet chooses the cells that are too thin to keep. fitting/ tunes the weights by a damped Newton method, from a start that spreads the cells over the boundary by the order of their sites.
+diagram.stet clips each cell against its rivals in a regular triangulation, which geometry/ builds with exact tests. slivers.stet chooses the cells that are too thin to keep. fitting/ tunes the weights by a damped Newton method, from a start that spreads the cells over the boundary by the order of their sites. tree.stet calls `fit` for each group, from the top down. trees/ lists the nodes, chooses their starting positions, and finds the leaves on the two sides of each border between siblings.
