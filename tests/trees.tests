@@ -86,8 +86,8 @@ test "with no steps allowed, every group is still divided" {
 
 test "one group that runs out decides the verdict, whether or not others stall" {
   uneven = Node.group("uneven", even_tree(8, 1, k => 10.0.powi(k)))
-  speck = Node.group("speck", [:leaf("large", 1e7), :leaf("small", 1e-40)])
-  nodes: List<Node> = [:group("all", each([uneven, speck], [speck, uneven]))]
+  hopeless = Node.group("hopeless", [:leaf("large", 1e7), :leaf("small", 1e-40)])
+  nodes: List<Node> = [:group("all", each([uneven, hopeless], [hopeless, uneven]))]
   expect checked(field(), nodes, TreeOptions { max_steps: 5, centering_rounds: 0 })
     is :out_of_steps(_)
   expect checked(field(), nodes) is :stalled(_)
@@ -187,9 +187,24 @@ test "a group that's too small to draw isn't a success, or a refusal" {
   expect checked(field(), nodes, TreeOptions { tolerance: 1.0 }) is :fitted(_)
 }
 
-// The boundary's resolution is 0.01, so there's no room in it for two cells.
+test "a tiny leaf is drawn if floats can draw it" {
+  (share, tolerance) = each((1e-13, 1e-6), (1e-22, 0.1))
+  nodes = [home(), food(share)]
+  expect checked(field(), nodes, TreeOptions { tolerance }) is :fitted(_)
+}
+
+// Its resolution is 0.01, so there's no room in it for two cells.
+fn speck() -> Boundary {
+  Boundary([point(1e12, 0.0), point(1e12 + 0.032, 0.0), point(1e12, 0.032)])
+}
+
+test "rounding doesn't break a tie between a leaf and a group" {
+  (a, b) = (F64(each(1..10)), F64(each(1..10)))
+  (leaf, pair) = (Node.leaf("sum", a + b), Node.group("pair", [:leaf("a", a), :leaf("b", b)]))
+  expect not checked(speck(), each([leaf, pair], [pair, leaf])).layout().regions[0].is_empty()
+}
+
 test "a cell that's too thin to divide goes to its largest child, or the first that ties" {
-  speck = Boundary([point(1e12, 0.0), point(1e12 + 0.032, 0.0), point(1e12, 0.032)])
   pair = Node.group("pair", [:leaf("a", 1.0), :leaf("b", 2.0)])
   (nodes, kept) = each(
     ([Node.leaf("c", 2.5), pair, Node.leaf("d", 3.0)], "pair b"),
@@ -197,7 +212,7 @@ test "a cell that's too thin to divide goes to its largest child, or the first t
     ([Node.leaf("c", 0.0), pair, Node.leaf("d", 3.1)], "d"),
   )
 
-  :stalled(layout) = checked(speck, nodes) else panic("wrong case")
+  :stalled(layout) = checked(speck(), nodes) else panic("wrong case")
   expect layout.regions
       .filter(region => not region.is_empty())
       .map(region => region.label)
