@@ -201,7 +201,8 @@ fn speck() -> Boundary {
 test "rounding doesn't break a tie between a leaf and a group" {
   (a, b) = (F64(each(1..10)), F64(each(1..10)))
   (leaf, pair) = (Node.leaf("sum", a + b), Node.group("pair", [:leaf("a", a), :leaf("b", b)]))
-  expect not checked(speck(), each([leaf, pair], [pair, leaf])).layout().regions[0].is_empty()
+  nodes = each([leaf, pair], [pair, leaf])[..] + [Node.leaf("other", 0.7)]
+  expect not checked(speck(), nodes).layout().regions[0].is_empty()
 }
 
 test "a cell that's too thin to divide goes to its largest child, or the first that ties" {
