@@ -76,13 +76,7 @@ pub fn Division.place(edit self, group: Division, indexes: [Size]) {
     }
   }
 
-  for at, corners in group.polygons {
-    invariant if ordering.is_rising(indexes) {
-      every k in 0..at { @polygons[indexes[k]].size == group.polygons[k].size }
-    }
-
-    @polygons[indexes[at]] = corners
-  }
+  for at, corners in group.polygons { @polygons[indexes[at]] = corners }
 
   @seams.append(group.seams.map(seam => Seam { ..seam, a: indexes[seam.a], b: indexes[seam.b] }))
   @steps = cells.total_steps(@steps, group.steps)

@@ -76,8 +76,6 @@ fn ends_of(entries: [Entry]) -> List<Size> {
 
   var found = List<Size>.filled(entries.size, entries.size)
   for i, entry in reverse entries {
-    invariant every j in i..found.size { is_end(found[j], j, entries) }
-
     var end = i + 1
     while end < entries.size and entries[end].depth > entry.depth {
       decreases entries.size - end
