@@ -1,7 +1,7 @@
 # Notes
 
 ## Open questions about the spec
-None.
+Should the least border ever make neighbors one-sided? Its ticket has each cell go by its own perimeter, so a border can be long enough for a small cell and too short for the large one beside it. But SPEC.md says that being neighbors is always mutual (rules 5 and 9), and the small cell mustn't lose its neighbor (rule 11). So for now both list each other, and the large cell has a neighbor whose border is under its fraction.
 
 ## Rules that must always hold
 1. The cells cover the boundary, with no gaps and no overlaps, up to rounding.
@@ -13,11 +13,15 @@ None.
 7. In a tree, a group's children cover its cell without overlap, and the leaves cover the boundary, up to rounding.
 8. I'm told that a tree succeeded only when every node is within the tolerance of its share of the whole boundary.
 9. Every node gets exactly one result, and both kinds of neighbors are mutual.
+10. The least border changes only the lists of neighbors, and at 0 it leaves none out.
+11. A cell never loses a neighbor whose border is at least the least border's fraction of its perimeter, up to rounding.
 
 ## Other rules that a user would notice
 - The tolerance is a fraction of each cell's own target, so a small cell is as accurate as a large one.
 - A tolerance of 1 or more admits an empty cell, so a fit may then succeed while a site or a node with a share has none.
 - Cells that meet at a point aren't neighbors. Neighbors share a border of some length.
+- The least border leaves a pair out only when their border is under that fraction of both perimeters. A perimeter includes any sides on the boundary. A cell may be left with no neighbors.
+- A border of exactly that fraction counts. So that rounding can't break a tie, so does one that's short by no more than the resolution.
 - A cell's center is the center of its area (the centroid).
 - A cell or a boundary may have any number of sides. It's accepted that tens of thousands take seconds.
 - Labels are only carried along, so they may repeat. Neighbors are listed by index, in rising order.
@@ -29,8 +33,9 @@ None.
 - A share above 0 never has a target area of 0. One that would round to 0 is given as 2.2e-308, which no cell can meet with a tolerance under 1.
 - A site whose cell is empty doesn't move when sites are centered.
 - Centering runs for exactly the number of rounds asked for. The weights are tuned after the last move, so sites end near their centers and not exactly on them.
-- Passing a fit's sites to `divide` gives exactly the fit's cells. Only the differences between weights mean anything.
+- Passing a fit's sites to `divide`, with the same least border, gives exactly the fit's cells. Only the differences between weights mean anything.
 - A tolerance that's negative or isn't finite is the caller's mistake, and panics. `Tolerance.of(x)` tests one first.
+- So is a least border that's below 0, above 1 or not a number. `LeastBorder.of(x)` tests one first.
 - The same input always gives the same result.
 
 In a tree:
@@ -39,6 +44,7 @@ In a tree:
 - The options apply within each group, and centering defaults to 20 rounds. Depth alone doesn't make an ordinary tree miss.
 - A tree that misses is out of steps if any group ran out, and otherwise stalled. Each group aims closer than the tolerance, and runs out if its last tuning uses all of its steps short of that aim.
 - A node lists the siblings that it borders, and a leaf also lists all the leaves that it borders. Short borders are judged at the whole boundary's resolution.
+- The least border applies to both lists, by the perimeters of the two nodes' own cells. Two leaves may stay neighbors though their groups don't.
 - A leaf with share 0 is empty, as is a group with no share above 0 inside it, and everything inside an empty cell. Empty nodes have no neighbors.
 - If a group's cell is too thin to divide, its largest child gets it, or the first of those that tie. A cell is too thin when dividing it would leave that child nothing, or when its children's starting positions round to the same point.
 - Any other child whose part of its parent's cell is no more than the resolution squared is empty, even with no steps allowed.
