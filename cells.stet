@@ -27,6 +27,10 @@ pub type Point = exact.Point
 pub type Boundary = boundaries.Boundary
 pub type BoundaryError = boundaries.BoundaryError
 
+// A fraction from 0 to 1. Two cells are neighbors only if their border is at least this much of
+// either one's perimeter.
+pub type LeastBorder = pairs.LeastBorder
+
 // A site claims the points where its squared distance minus its weight is least. It may be outside
 // the boundary, and its weight may be negative.
 pub data Site { label: Text, position: Point, weight: F64 = 0.0 }
@@ -36,7 +40,7 @@ pub data Cell {
   // A convex polygon that runs counterclockwise if y points up. An empty cell has no corners.
   corners: List<Point>,
   // The indexes of the cells that share a border with this one, in rising order. Meeting at a point
-  // doesn't count.
+  // doesn't count, and nor does a border that's under the least border for both cells.
   neighbors: List<Size>,
 }
 
@@ -72,14 +76,17 @@ pub fn Cell.center(self) -> Point? { polygons.center(@corners) }
 
 // Returns a cell for each site, in the same order. Of several sites at one position, the heaviest
 // gets the cell, or the first of those that tie.
-pub fn divide(boundary: Boundary, sites: [Site]) -> List<Cell> fails SiteError {
+pub fn divide(boundary: Boundary, sites: [Site], least_border: LeastBorder = 0.0) -> List<Cell>
+    fails SiteError {
   claim succeeds == (sites.size > 0 and every site in sites { is_usable(site) })
   claim if succeeds {
     is_cell_per_site(result, sites) and has_sound_neighbors(result)
   }
 
   // The claims of `relax` and `fit` about `divide` rest on this.
-  claim if succeeds { identical(result, cells_around(boundary, sites)) }
+  claim if succeeds {
+    identical(result, cells_around(boundary, sites, least_border))
+  }
 
   if sites.is_empty() { fail :no_sites }
   for i, site in sites {
@@ -87,35 +94,40 @@ pub fn divide(boundary: Boundary, sites: [Site]) -> List<Cell> fails SiteError {
     if not site.weight.is_finite() { fail :bad_weight(i) }
   }
 
-  cells_around(boundary, sites)
+  cells_around(boundary, sites, least_border)
 }
 
 // Moves each site to its cell's center and divides the boundary again, `rounds` times over. The
 // weights don't change, and a site whose cell is empty stays where it is.
-pub fn relax(boundary: Boundary, sites: [Site], rounds: Size) -> List<Cell> fails SiteError {
+pub fn relax(
+  boundary: Boundary,
+  sites: [Site],
+  rounds: Size,
+  least_border: LeastBorder = 0.0,
+) -> List<Cell> fails SiteError {
   claim succeeds == (sites.size > 0 and every site in sites { is_usable(site) })
   claim if succeeds {
     is_cell_per_moved_site(result, sites) and has_sound_neighbors(result)
   }
 
   claim if succeeds { cells_around.calls.size == rounds + 1 }
-  claim if succeeds { are_cells_of_their_sites(boundary, result) }
+  claim if succeeds { are_cells_of_their_sites(boundary, result, least_border) }
 
-  var cells = divide(boundary, sites)
+  var cells = divide(boundary, sites, least_border)
   for _ in 0..rounds {
     moved = cells.map(cell => Site { ..cell.site, position: cell.center() else cell.site.position })
-    cells = cells_around(boundary, moved)
+    cells = cells_around(boundary, moved, least_border)
   }
 
   cells
 }
 
-fn cells_around(boundary: Boundary, sites: [Site]) -> List<Cell> {
+fn cells_around(boundary: Boundary, sites: [Site], least_border: LeastBorder) -> List<Cell> {
   claim is_cell_per_site(result, sites) and has_sound_neighbors(result)
 
   seeds = sites.map(site => Seed { position: site.position, weight: site.weight })
   found = diagram.without_slivers(boundary, seeds)
-  neighbors = found.neighbors()
+  neighbors = found.neighbors(least_border, boundary.resolution)
   List.filled_by(sites.size, i => {
     Cell { site: sites[i], corners: found.polygons[i], neighbors: neighbors[i] }
   })
@@ -134,6 +146,8 @@ pub data FitOptions {
   max_steps: Size = 1000,
   // How many times each site is moved to its cell's center, which makes the cells rounder.
   centering_rounds: Size = 0,
+  // How much of either cell's perimeter a border has to be, for the two to be listed as neighbors.
+  least_border: LeastBorder = 0.0,
 }
 
 // Each list has an item for each target, in the same order.
@@ -216,7 +230,9 @@ pub fn fit(boundary: Boundary, targets: [Target], options: FitOptions = FitOptio
   claim if succeeds and result is :out_of_steps(layout) { layout.steps >= options.max_steps }
 
   // The weights that it reports are those that make its cells.
-  claim if succeeds { are_cells_of_their_sites(boundary, result.layout().cells) }
+  claim if succeeds {
+    are_cells_of_their_sites(boundary, result.layout().cells, options.least_border)
+  }
 
   members = sharers(targets)
   fractions = fractions_of_total(targets.map(target => target.share))
@@ -236,14 +252,16 @@ pub fn fit(boundary: Boundary, targets: [Target], options: FitOptions = FitOptio
 
   var last_steps = newton.tune(edit trial, goal, options.max_steps)
   var sites = tuned_sites(boundary, targets, members, trial.seeds)
-  var layout = lay_out(boundary, sites, target_areas, total_steps(steps, last_steps))
+  var layout =
+    lay_out(boundary, sites, target_areas, total_steps(steps, last_steps), options.least_border)
 
   // The tuning measures its own cells, which rounding may have put just inside the tolerance.
   if trial.meets(goal) and not layout.is_within(options.tolerance) {
     closer = Goal { ..goal, tolerance: options.tolerance / 2.0 }
     last_steps += newton.tune(edit trial, closer, options.max_steps - last_steps)
     sites = tuned_sites(boundary, targets, members, trial.seeds)
-    layout = lay_out(boundary, sites, target_areas, total_steps(steps, last_steps))
+    layout =
+      lay_out(boundary, sites, target_areas, total_steps(steps, last_steps), options.least_border)
   }
 
   prove every cell in layout.cells {
@@ -256,10 +274,16 @@ pub fn fit(boundary: Boundary, targets: [Target], options: FitOptions = FitOptio
   if last_steps < options.max_steps { :stalled(layout) } else { :out_of_steps(layout) }
 }
 
-fn lay_out(boundary: Boundary, sites: [Site], target_areas: [F64], steps: Size) -> Layout {
+fn lay_out(
+  boundary: Boundary,
+  sites: [Site],
+  target_areas: [F64],
+  steps: Size,
+  least_border: LeastBorder,
+) -> Layout {
   require target_areas.size == sites.size
 
-  cells = cells_around(boundary, sites)
+  cells = cells_around(boundary, sites, least_border)
   area_errors = List.filled_by(cells.size, i => cells[i].area() - target_areas[i])
   Layout { cells, target_areas, area_errors, steps }
 }
@@ -399,8 +423,14 @@ spec fn is_cell_per_target(cells: [Cell], targets: [Target]) -> Bool {
   cells.size == targets.size and every i, cell in cells { cell.site.label == targets[i].label }
 }
 
-spec fn are_cells_of_their_sites(boundary: Boundary, cells: [Cell]) -> Bool {
-  if divide(boundary, cells.map(cell => cell.site)) returns again { identical(again, cells) }
+spec fn are_cells_of_their_sites(
+  boundary: Boundary,
+  cells: [Cell],
+  least_border: LeastBorder,
+) -> Bool {
+  if divide(boundary, cells.map(cell => cell.site), least_border) returns again {
+    identical(again, cells)
+  }
 }
 
 // Neighbors are mutual, and are listed once each in rising order. None is empty or the cell itself.

@@ -6,7 +6,7 @@ import ./geometry/exact { Point, Seed }
 import ./geometry/ordering { are_distinct_indexes, is_rising }
 import ./geometry/polygons
 import ./geometry/triangulation { Triangulation }
-import ./pairs
+import ./pairs { Contact, LeastBorder }
 import ./slivers
 
 // Above this, it's faster to cut a cell from the boundary's box and then see whether it's inside.
@@ -15,9 +15,6 @@ const many_corners = 32
 // There's a polygon for each seed, in the same order, and one contact for each pair of neighbors.
 pub type Diagram { pub readonly polygons: List<List<Point>>, pub readonly contacts: List<Contact> }
   claim every contact in @contacts { joins_two_cells(contact, @polygons) }
-
-// The cells of the seeds at indexes a and b share a border of this length.
-pub data Contact { a: Size, b: Size, length: F64 }
 
 pub spec fn joins_two_cells(contact: Contact, cells: [List<Point>]) -> Bool {
   contact.a != contact.b
@@ -89,7 +86,7 @@ fn Cutter.cut(edit self, start: [Point], borders: [Border]) {
 }
 
 // Returns the indexes of each cell's neighbors, in rising order.
-pub fn Diagram.neighbors(self) -> List<List<Size>> {
+pub fn Diagram.neighbors(self, least_border: LeastBorder, resolution: F64) -> List<List<Size>> {
   claim result.size == @polygons.size
   claim every a, list in result {
     is_rising(list) and every b in list {
@@ -97,10 +94,10 @@ pub fn Diagram.neighbors(self) -> List<List<Size>> {
     }
   }
 
-  // No contact is left out.
-  claim every contact in @contacts { result[contact.a].has(contact.b) }
+  // No contact is left out, unless the caller asks for that.
+  claim least_border > 0.0 or every contact in @contacts { result[contact.a].has(contact.b) }
 
-  pairs.partners(@polygons.size, @contacts.map(contact => (contact.a, contact.b)))
+  pairs.partners(@polygons.size, pairs.long_enough(@contacts, @polygons, least_border, resolution))
 }
 
 // Returns the diagram of any seeds. A cell that's too thin to tell from rounding is left empty, and

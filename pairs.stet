@@ -1,6 +1,33 @@
 // Turns pairs of cells that touch into a list of neighbors for each cell.
 
+import ./geometry/exact { Point }
 import ./geometry/ordering { is_rising }
+import ./geometry/polygons
+
+pub type LeastBorder = F64 where 0.0 <= it <= 1.0
+
+// The cells at indexes a and b share a border of this length.
+pub data Contact { a: Size, b: Size, length: F64 }
+
+// Returns the pairs whose border is long enough for either cell. If each cell decided for itself,
+// being neighbors wouldn't be mutual.
+// allow(slow-guard): It's one pass, and importers would prove a `proved require` again.
+pub fn long_enough(
+  contacts: [Contact],
+  cells: [List<Point>],
+  least_border: LeastBorder,
+  resolution: F64,
+) -> List<(Size, Size)> {
+  require every contact in contacts { contact.a < cells.size and contact.b < cells.size }
+
+  if least_border == 0.0 { return contacts.map(contact => (contact.a, contact.b)) }
+
+  // Taking off the resolution keeps a border of exactly that fraction, however it was rounded.
+  needed = cells.map(corners => least_border * polygons.perimeter(corners) - resolution)
+  contacts
+    .filter(contact => contact.length >= needed[contact.a] or contact.length >= needed[contact.b])
+    .map(contact => (contact.a, contact.b))
+}
 
 // Returns, for each index below `count`, those that it's paired with, in rising order.
 // allow(slow-guard): It's one pass, and importers would prove a `proved require` again.

@@ -3,9 +3,10 @@
 
 import math
 import ../boundary { Boundary }
-import ../diagram { Contact, Diagram }
+import ../diagram { Diagram }
 import ../geometry/exact { Point, Seed }
 import ../geometry/polygons
+import ../pairs { Contact }
 import ./laplacian { Link }
 
 // Newton's step changes nothing that a float can hold once it's halved more often than this.

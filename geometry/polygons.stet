@@ -28,6 +28,15 @@ pub fn rough_area(corners: [Point]) -> F64 {
   twice / 2.0
 }
 
+pub fn perimeter(corners: [Point]) -> F64 {
+  var total = ExactSum.new()
+  for i, corner in corners {
+    total.add((corners[(i + 1) % corners.size] - corner).length())
+  }
+
+  total.value()
+}
+
 // Returns the center of the polygon's area, or none if it has no area.
 pub fn center(corners: [Point]) -> Point? {
   claim (result is none) == (corners.size < 3 or area(corners) <= 0.0)

@@ -40,6 +40,10 @@ pub fn diameter(corners: [Point]) -> F64 {
   corners.flat_map(a => corners.map(b => (a - b).length())).max() else 0.0
 }
 
+pub fn perimeter(corners: [Point]) -> F64 {
+  List.filled_by(corners.size, i => (corners[(i + 1) % corners.size] - corners[i]).length()).sum()
+}
+
 pub fn holds(corners: [Point], inner: Point, slack: F64) -> Bool {
   for i, corner in corners {
     side = corners[(i + 1) % corners.size] - corner
@@ -115,7 +119,8 @@ fn expect_neighbors(found: [Cell], slack: F64) {
       expect cell.neighbors.has(j) == other.neighbors.has(i)
       if j >= i { continue }
 
-      shared = touching(cell, other, slack) + touching(other, cell, slack)
+      shared =
+        touching(cell.corners, other.corners, slack) + touching(other.corners, cell.corners, slack)
 
       if cell.neighbors.has(j) {
         expect shared.any(a => shared.any(b => (a - b).length() > slack / 10.0))
@@ -141,8 +146,8 @@ fn reached_through(found: [Cell], is_narrow: [Bool], start: Size) -> Set<Size> {
   reached
 }
 
-fn touching(cell: Cell, other: Cell, slack: F64) -> List<Point> {
-  cell.corners.filter(corner => distance_to_outline(corner, other.corners) <= slack)
+fn touching(corners: [Point], other: [Point], slack: F64) -> List<Point> {
+  corners.filter(corner => distance_to_outline(corner, other) <= slack)
 }
 
 pub fn distance_to_outline(at: Point, corners: [Point]) -> F64 {
@@ -154,6 +159,32 @@ pub fn distance_to_outline(at: Point, corners: [Point]) -> F64 {
   }
 
   least
+}
+
+// Checks the lists that a least border has `kept`, against `all` those that there are without one.
+// Borders are measured from the corners, and one that's within rounding of its limit may go either
+// way.
+pub fn expect_long_borders(
+  boundary: Boundary,
+  polygons: [List<Point>],
+  all: [List<Size>],
+  kept: [List<Size>],
+  least_border: F64,
+) {
+  slack = 10.0 * promised_resolution(boundary.corners)
+  for i, mine in polygons {
+    expect kept[i] == all[i].filter(j => kept[i].has(j))
+    for j in all[i] {
+      theirs = polygons[j]
+      length = diameter(touching(mine, theirs, slack) + touching(theirs, mine, slack))
+      expect kept[i].has(j) == kept[j].has(i)
+      if kept[i].has(j) {
+        expect length >= least_border * min(perimeter(mine), perimeter(theirs)) - slack
+      } else {
+        expect length < least_border * perimeter(mine) + slack
+      }
+    }
+  }
 }
 
 // Returns up to 30 targets in and around the shapes. Their shares differ up to a thousandfold, and

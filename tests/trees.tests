@@ -1,6 +1,6 @@
 import random
-import ../cells { Boundary, Node, Point, Region, TreeError, TreeFit, TreeOptions, fit_tree }
-import ./rules { Shape, point }
+import ../cells { Boundary, Node, Region, TreeError, TreeFit, TreeOptions, fit_tree }
+import ./rules { Shape, perimeter, point }
 import ./tree_rules { even_tree, expect_treemap, random_tree, staircase }
 
 fn field() -> Boundary { Boundary.rectangle(100.0, 60.0) }
@@ -165,10 +165,6 @@ test "10,000 leaves are fitted, roundish, and know all their neighbors" {
   expect_areas(leaves, List.filled_by(10_000, k => 6000.0 * F64(k % 10 + 1) / 55_000.0))
   roundness = leaves.map(leaf => perimeter(leaf.corners).powi(2) / leaf.area())
   expect roundness.sorted_by(ratio => ratio)[5000] < 18.0
-}
-
-fn perimeter(corners: [Point]) -> F64 {
-  List.filled_by(corners.size, i => (corners[(i + 1) % corners.size] - corners[i]).length()).sum()
 }
 
 test "shares may be too large to add up" {

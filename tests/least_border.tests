@@ -1,0 +1,156 @@
+// The least border, which leaves out neighbors that barely touch.
+
+import random { Rng }
+import sim
+import tasks
+import ../cells {
+  Boundary, Cell, Fit, FitOptions, Layout, LeastBorder, Site, Target, divide, fit, relax,
+}
+import ./rules { Shape, expect_long_borders, point, scattered }
+
+fn site(x: F64, y: F64, weight: F64 = 0.0) -> Site {
+  Site { label: "{x},{y}", position: point(x, y), weight }
+}
+
+fn lists(found: [Cell]) -> List<List<Size>> { found.map(cell => cell.neighbors) }
+
+// Checks that the least border changed nothing but the neighbors, and left out the right ones.
+fn expect_thinned(boundary: Boundary, all: [Cell], kept: [Cell], least_border: F64) {
+  expect kept.map(cell => Cell { ..cell, neighbors: [] })
+    == all.map(cell => Cell { ..cell, neighbors: [] })
+  expect_long_borders(
+    boundary,
+    all.map(cell => cell.corners),
+    lists(all),
+    lists(kept),
+    least_border,
+  )
+}
+
+fn expect_thinned_fit(boundary: Boundary, all: Fit, kept: Fit, least_border: F64) {
+  expect_thinned(boundary, all.layout().cells, kept.layout().cells, least_border)
+  layout = Layout { ..all.layout(), cells: kept.layout().cells }
+  expect kept == match all {
+    :fitted(_) => Fit.fitted(layout)
+    :out_of_steps(_) => Fit.out_of_steps(layout)
+    :stalled(_) => Fit.stalled(layout)
+  }
+}
+
+// In a square of 10 units, the first and last of these share a border of about 0.0014 units.
+fn quarters(unit: F64) -> List<Site> {
+  (near, far) = (2.5 * unit, 7.5 * unit)
+  [site(near, near, 0.01 * unit * unit), site(far, near), site(near, far), site(far, far)]
+}
+
+const with_diagonal: List<List<Size>> = [[1, 2, 3], [0, 3], [0, 3], [0, 1, 2]]
+const without_diagonal: List<List<Size>> = [[1, 2], [0, 3], [0, 3], [1, 2]]
+
+test "cells that graze a corner are left out, at any scale" {
+  unit = each(1.0, 1000.0)
+  (square, sites) = (Boundary.rectangle(10.0 * unit, 10.0 * unit), quarters(unit))
+  (least_border, expected) =
+    each((0.0, with_diagonal), (0.00005, with_diagonal), (0.01, without_diagonal))
+  (all, kept) = each(
+    (divide(square, sites), divide(square, sites, least_border)),
+    (relax(square, sites, 1), relax(square, sites, 1, least_border)),
+  )
+
+  expect lists(all) == with_diagonal and lists(kept) == expected
+  expect_thinned(square, all, kept, least_border)
+}
+
+test "a fit leaves out cells that graze a corner, and is otherwise the same" {
+  square = Boundary.rectangle(10.0, 10.0)
+  var targets =
+    quarters(1.0).map(at => Target { label: at.label, position: at.position, share: 100.0 })
+  targets[0].share = 101.0
+  all = fit(square, targets, FitOptions { least_border: 0.0 })
+  kept = fit(square, targets, FitOptions { least_border: 0.01 })
+  expect all is :fitted(_) and all == fit(square, targets)
+  expect lists(all.layout().cells) == with_diagonal
+  expect lists(kept.layout().cells) == without_diagonal
+  expect_thinned_fit(square, all, kept, 0.01)
+}
+
+test "a perimeter includes the sides on the boundary, and a cell may lose every neighbor" {
+  least_border = each(0.27, 0.28, 1.0)
+  found =
+    divide(Boundary.rectangle(100.0, 60.0), [site(25.0, 30.0), site(75.0, 30.0)], least_border)
+  expect lists(found) == if least_border == 0.27 { [[1], [0]] } else { [[], []] }
+  expect found.all(cell => cell.area() == 3000.0)
+}
+
+test "a border of exactly the fraction counts, and a shorter one doesn't" {
+  (boundary, sites) = (Boundary.rectangle(20.0, 10.0), [site(5.0, 5.0), site(15.0, 5.0)])
+  expect lists(divide(boundary, sites, least_border: 0.25)) == [[1], [0]]
+  expect lists(divide(boundary, sites, least_border: 0.25 + 1e-14)) == [[], []]
+}
+
+test "rounding doesn't cost a grid of squares any border of exactly a quarter" {
+  unit = each(1e-90, 0.1, 0.7, 1000.0 / 3.0, 1e90)
+  across = each(point(1.0, 0.0), point(0.6, 0.8)) * unit
+  up = across.perpendicular()
+  origin = point(1.0, -3.0) * each(0.0, 1e6) * unit
+  boundary =
+    Boundary(Boundary.rectangle(6.0, 6.0).corners.map(at => origin + across * at.x + up * at.y))
+  sites = List.filled_by(36, i => {
+    at = origin + across * (F64(i % 6) + 0.5) + up * (F64(i / 6) + 0.5)
+    site(at.x, at.y)
+  })
+
+  expect divide(boundary, sites, least_border: 0.25).sum(cell => cell.neighbors.size) == 2 * 60
+}
+
+// The border is 10 long, and the perimeters are 40 and 200.
+test "a border that's long enough for just the smaller cell stays on both lists" {
+  boundary = Boundary.rectangle(100.0, 10.0)
+  (small, large) = (site(5.0, 5.0), site(15.0, 5.0))
+  sites = each([small, large], [large, small])
+  expect lists(divide(boundary, sites, least_border: each(0.05, 0.1, 0.25))) == [[1], [0]]
+  expect lists(divide(boundary, sites, least_border: 0.26)) == [[], []]
+}
+
+// Most borders are under a third of a perimeter, and a few are far shorter.
+fn random_fraction(edit rng: Rng) -> LeastBorder { rng.float().powi(3) }
+
+test "only the short borders are left out of scattered cells" (shape: Shape, seed: u32) {
+  var rng = random.new(seed)
+  (boundary, targets) = (shape.boundary(), scattered(edit rng))
+  (least_border, rounds) = (random_fraction(edit rng), rng.below(3))
+  sites = targets.map(target => site(target.position.x, target.position.y, rng.float()))
+  expect_thinned(
+    boundary,
+    divide(boundary, sites),
+    divide(boundary, sites, least_border),
+    least_border,
+  )
+
+  relaxed = relax(boundary, sites, rounds, least_border)
+  expect_thinned(boundary, relax(boundary, sites, rounds), relaxed, least_border)
+
+  options = FitOptions {
+    tolerance: [0.0, 1e-6][rng.below(2)],
+    max_steps: [1, 40][rng.below(2)],
+    centering_rounds: rounds,
+  }
+
+  outcome = fit(boundary, targets, FitOptions { ..options, least_border })
+  expect_thinned_fit(boundary, fit(boundary, targets, options), outcome, least_border)
+  for found in [relaxed, outcome.layout().cells] {
+    expect divide(boundary, found.map(cell => cell.site), least_border) == found
+  }
+}
+
+test "a bad least border is the caller's mistake, as a bad tolerance is" {
+  sim.allow_panics(3)
+  bad = each(-0.1, 1.5, F64.nan())
+  expect LeastBorder.of(bad) is none
+  square = Boundary.rectangle(10.0, 10.0)
+  targets = [Target { label: "a", position: point(1.0, 1.0), share: 1.0 }]
+  expect tasks.isolated(() => divide(square, quarters(1.0), bad)) fails tasks.StopReport { .. }
+  expect tasks.isolated(() => relax(square, quarters(1.0), 1, bad)) fails tasks.StopReport { .. }
+  expect tasks.isolated(() => fit(square, targets, FitOptions {
+    least_border: bad,
+  })) fails tasks.StopReport { .. }
+}
