@@ -11,6 +11,7 @@ pub data TreeOptions {
   tolerance: Tolerance = 1e-6,
   max_steps: Size = 1000,
   centering_rounds: Size = 20,
+  least_border: LeastBorder = 0.0,
 }
 
 // The result for one node. It refers to the others by their indexes.
@@ -27,7 +28,8 @@ pub data Region {
   target_area: F64,
   // The cell's area minus its target area.
   area_error: F64,
-  // The siblings that share a border with it, in rising order. Meeting at a point doesn't count.
+  // The siblings that share a border with it, in rising order. Meeting at a point doesn't count,
+  // and nor does a border that's under the least border for both cells.
   neighbors: List<Size>,
   // The same for all the leaves, in any group and at any depth. A group has none.
   leaf_neighbors: List<Size>,
@@ -116,7 +118,7 @@ pub fn fit_tree(boundary: Boundary, nodes: [Node], options: TreeOptions = TreeOp
   shares = leaf_shares(outline)
   target_areas = node_targets(boundary, outline, shares)
   nesting = nest(boundary, outline, group_shares(outline, shares), target_areas, options)
-  regions = regions_of(outline, nesting, target_areas, boundary.resolution)
+  regions = regions_of(outline, nesting, target_areas, options.least_border, boundary.resolution)
   is_within = regions.all(each => each.area_error.abs() <= options.tolerance * each.target_area)
   layout = TreeLayout { regions, steps: nesting.steps }
   if is_within { return :fitted(layout) }
@@ -128,6 +130,7 @@ fn regions_of(
   outline: Outline,
   nesting: Division,
   target_areas: [F64],
+  least_border: LeastBorder,
   resolution: F64,
 ) -> List<Region> {
   require target_areas.size == outline.entries.size and is_nesting_of(outline, nesting)
@@ -145,8 +148,8 @@ fn regions_of(
   claim has_sound_siblings(result)
   claim has_sound_leaf_neighbors(result)
 
-  neighbors = sibling_lists(outline, nesting)
-  leaf_neighbors = leaf_lists(outline, nesting, resolution)
+  neighbors = sibling_lists(outline, nesting, least_border, resolution)
+  leaf_neighbors = leaf_lists(outline, nesting, least_border, resolution)
   List.filled_by(outline.entries.size, i => {
     entry = outline.entries[i]
     Region {
@@ -164,7 +167,12 @@ fn regions_of(
   })
 }
 
-fn sibling_lists(outline: Outline, nesting: Division) -> List<List<Size>> {
+fn sibling_lists(
+  outline: Outline,
+  nesting: Division,
+  least_border: LeastBorder,
+  resolution: F64,
+) -> List<List<Size>> {
   require is_nesting_of(outline, nesting)
   claim result.size == outline.entries.size and every a, list in result {
     ordering.is_rising(list) and every b in list {
@@ -176,10 +184,22 @@ fn sibling_lists(outline: Outline, nesting: Division) -> List<List<Size>> {
     }
   }
 
-  pairs.partners(outline.entries.size, nesting.seams.map(seam => (seam.a, seam.b)))
+  // With no least border, the seams needn't be measured.
+  kept = if least_border == 0.0 {
+    nesting.seams.map(seam => (seam.a, seam.b))
+  } else {
+    pairs.long_enough(nesting.contacts(resolution), nesting.polygons, least_border, resolution)
+  }
+
+  pairs.partners(outline.entries.size, kept)
 }
 
-fn leaf_lists(outline: Outline, nesting: Division, resolution: F64) -> List<List<Size>> {
+fn leaf_lists(
+  outline: Outline,
+  nesting: Division,
+  least_border: LeastBorder,
+  resolution: F64,
+) -> List<List<Size>> {
   require is_nesting_of(outline, nesting)
   claim result.size == outline.entries.size and every a, list in result {
     ordering.is_rising(list) and every b in list {
@@ -187,8 +207,9 @@ fn leaf_lists(outline: Outline, nesting: Division, resolution: F64) -> List<List
     }
   }
 
-  found = touching.leaf_pairs(outline, nesting.polygons, nesting.seams, resolution)
-  pairs.partners(outline.entries.size, found)
+  found = touching.leaf_contacts(outline, nesting.polygons, nesting.seams, resolution)
+  kept = pairs.long_enough(found, nesting.polygons, least_border, resolution)
+  pairs.partners(outline.entries.size, kept)
 }
 
 // Checks the tree, and returns each node's own share. A group's is 0.
@@ -267,6 +288,8 @@ fn nest(
       tolerance: tolerance_for_group(options.tolerance, error, levels_below),
       max_steps: options.max_steps,
       centering_rounds: options.centering_rounds,
+      // A seam that's too short for two groups may be long enough for their leaves.
+      least_border: 0.0,
     })
 
     all.place(division, siblings)

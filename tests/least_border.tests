@@ -4,9 +4,11 @@ import random { Rng }
 import sim
 import tasks
 import ../cells {
-  Boundary, Cell, Fit, FitOptions, Layout, LeastBorder, Site, Target, divide, fit, relax,
+  Boundary, Cell, Fit, FitOptions, Layout, LeastBorder, Node, Region, Site, Target, TreeFit,
+  TreeLayout, TreeOptions, divide, fit, fit_tree, relax,
 }
 import ./rules { Shape, expect_long_borders, point, scattered }
+import ./tree_rules { even_tree, random_tree, staircase }
 
 fn site(x: F64, y: F64, weight: F64 = 0.0) -> Site {
   Site { label: "{x},{y}", position: point(x, y), weight }
@@ -142,8 +144,84 @@ test "only the short borders are left out of scattered cells" (shape: Shape, see
   }
 }
 
+fn without_lists(region: Region) -> Region {
+  Region { ..region, neighbors: [], leaf_neighbors: [] }
+}
+
+// Lays out a tree with and without its least border, and returns the first if they agree.
+fn thinned_tree(boundary: Boundary, nodes: [Node], options: TreeOptions) -> TreeFit {
+  plain = fit_tree(boundary, nodes, TreeOptions { ..options, least_border: 0.0 })
+  outcome = fit_tree(boundary, nodes, options)
+  (all, kept) = (plain.layout().regions, outcome.layout().regions)
+  layout = TreeLayout { ..plain.layout(), regions: kept }
+  expect kept.map(without_lists) == all.map(without_lists)
+  expect outcome == match plain {
+    :fitted(_) => TreeFit.fitted(layout)
+    :out_of_steps(_) => TreeFit.out_of_steps(layout)
+    :stalled(_) => TreeFit.stalled(layout)
+  }
+
+  polygons = all.map(region => region.corners)
+  for (before, after) in [
+    (all.map(region => region.neighbors), kept.map(region => region.neighbors)),
+    (all.map(region => region.leaf_neighbors), kept.map(region => region.leaf_neighbors)),
+  ] {
+    expect_long_borders(boundary, polygons, before, after, options.least_border)
+  }
+
+  outcome
+}
+
+test "a tree's least border applies to both kinds of neighbors" {
+  nodes: List<Node> = [:group("A", [:leaf("x", 5.0)]), :leaf("y", 5.0)]
+  boundary = Boundary.rectangle(100.0, 60.0)
+  :fitted(low) =
+    thinned_tree(boundary, nodes, TreeOptions { least_border: 0.2 }) else panic("missed")
+  expect low.regions.map(region => region.neighbors) == [[2], [], [0]]
+  expect low.regions.map(region => region.leaf_neighbors) == [[], [2], [1]]
+
+  :fitted(high) =
+    thinned_tree(boundary, nodes, TreeOptions { least_border: 0.45 }) else panic("missed")
+  expect high.regions == low.regions.map(without_lists)
+}
+
+test "leaves stay neighbors across a border that's too short for their groups" {
+  nodes = even_tree(8, 2, k => F64(k + 1))
+  outcome = thinned_tree(Boundary.rectangle(100.0, 60.0), nodes, TreeOptions { least_border: 0.15 })
+  regions = outcome.layout().regions
+  expect regions.any(leaf => leaf.leaf_neighbors.any(other => {
+    leaf.parent is some(a)
+      and regions[other].parent is some(b)
+      and a != b
+      and not regions[a].neighbors.has(b)
+  }))
+}
+
+test "only the short borders are left out of any tree" (shape: Shape, seed: u32) {
+  check_random_tree(shape, seed)
+}
+
+test "the tip of a wedge between two leaves is no part of their border" {
+  check_random_tree(:disk, 3348673581)
+}
+
+fn check_random_tree(shape: Shape, seed: u32) {
+  var rng = random.new(seed)
+  nodes = random_tree(edit rng, [10.0, 1e6, 1e30][rng.below(3)])
+  _ = thinned_tree(shape.boundary(), nodes, TreeOptions {
+    max_steps: [1, 40][rng.below(2)],
+    centering_rounds: rng.below(3),
+    least_border: random_fraction(edit rng),
+  })
+}
+
+test "only the short borders are left out between deep leaves" {
+  nodes = [staircase(1000), staircase(700)]
+  _ = thinned_tree(Shape.disk.boundary(), nodes, TreeOptions { least_border: 0.05 })
+}
+
 test "a bad least border is the caller's mistake, as a bad tolerance is" {
-  sim.allow_panics(3)
+  sim.allow_panics(4)
   bad = each(-0.1, 1.5, F64.nan())
   expect LeastBorder.of(bad) is none
   square = Boundary.rectangle(10.0, 10.0)
@@ -151,6 +229,10 @@ test "a bad least border is the caller's mistake, as a bad tolerance is" {
   expect tasks.isolated(() => divide(square, quarters(1.0), bad)) fails tasks.StopReport { .. }
   expect tasks.isolated(() => relax(square, quarters(1.0), 1, bad)) fails tasks.StopReport { .. }
   expect tasks.isolated(() => fit(square, targets, FitOptions {
+    least_border: bad,
+  })) fails tasks.StopReport { .. }
+
+  expect tasks.isolated(() => fit_tree(square, [:leaf("a", 1.0)], TreeOptions {
     least_border: bad,
   })) fails tasks.StopReport { .. }
 }

@@ -181,7 +181,17 @@ pub fn expect_long_borders(
       if kept[i].has(j) {
         expect length >= least_border * min(perimeter(mine), perimeter(theirs)) - slack
       } else {
-        expect length < least_border * perimeter(mine) + slack
+        // Two cells also seem to touch along the tip of a wedge that's between them.
+        wedged = all[i].filter(k => all[j].has(k)).sum(k => {
+          corners = mine + theirs + polygons[k]
+          diameter(
+            corners.filter(
+              at => [i, j, k].all(cell => distance_to_outline(at, polygons[cell]) <= slack)
+            )
+          )
+        })
+
+        expect length - wedged < least_border * perimeter(mine) + slack
       }
     }
   }

@@ -5,6 +5,7 @@ import ../cells { Cell, Fit, FitOptions, Target }
 import ../geometry/borders { Border }
 import ../geometry/exact { Point, Seed }
 import ../geometry/ordering { are_distinct_indexes }
+import ../pairs { Contact }
 import ./sowing
 
 // There's a polygon for each sibling, in the same order.
@@ -81,6 +82,17 @@ pub fn Division.place(edit self, group: Division, indexes: [Size]) {
   @seams.append(group.seams.map(seam => Seam { ..seam, a: indexes[seam.a], b: indexes[seam.b] }))
   @steps = cells.total_steps(@steps, group.steps)
   @has_run_out = @has_run_out or group.has_run_out
+}
+
+// Measures the border along each seam.
+// allow(slow-guard): It's one pass, and importers would prove a `proved require` again.
+pub fn Division.contacts(self, resolution: F64) -> List<Contact> {
+  require every seam in @seams { joins_two_cells(seam, @polygons) }
+
+  @seams.filter_map(seam => {
+    length = try seam.border.shared_length(@polygons[seam.a], @polygons[seam.b], resolution)
+    Contact { a: seam.a, b: seam.b, length }
+  })
 }
 
 // Returns the indexes of the shares that could have a cell. Any cell that's smaller than the

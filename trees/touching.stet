@@ -3,40 +3,42 @@
 
 import ../geometry/borders { Border, Touch }
 import ../geometry/exact { Point }
+import ../pairs { Contact }
 import ./division { Seam }
 import ./outline { Outline }
 
 // Returns each pair once. There's a cell for each node, and the seams are those of every group.
 // allow(slow-guard): It's one pass, and importers would prove a `proved require` again.
-pub fn leaf_pairs(
+pub fn leaf_contacts(
   outline: Outline,
   cells: [List<Point>],
   seams: [Seam],
   resolution: F64,
-) -> List<(Size, Size)> {
+) -> List<Contact> {
   require cells.size == outline.entries.size
   require every seam in seams {
     seam.a < seam.b < cells.size and outline.entries[seam.a].depth == outline.entries[seam.b].depth
   }
 
-  claim every pair in result {
-    pair.0 < pair.1
-      and is_drawn_leaf(pair.0, outline, cells)
-      and is_drawn_leaf(pair.1, outline, cells)
+  claim every contact in result {
+    contact.a < contact.b
+      and is_drawn_leaf(contact.a, outline, cells)
+      and is_drawn_leaf(contact.b, outline, cells)
   }
 
-  var pairs = List<(Size, Size)>()
+  var contacts = List<Contact>()
   for seam in seams {
     near = leaves_along(seam.border, seam.a, outline, cells, resolution)
     far = leaves_along(seam.border, seam.b, outline, cells, resolution)
     for (a, first) in near {
       for (b, second) in far {
-        if seam.border.overlap(first, second, resolution) is not none { pairs.push((a, b)) }
+        length = seam.border.overlap(first, second, resolution) else continue
+        contacts.push(Contact { a, b, length })
       }
     }
   }
 
-  pairs
+  contacts
 }
 
 pub spec fn is_drawn_leaf(node: Size, outline: Outline, cells: [List<Point>]) -> Bool {
