@@ -19,11 +19,40 @@ pub fn long_enough(
   resolution: F64,
 ) -> List<(Size, Size)> {
   require every contact in contacts { contact.a < cells.size and contact.b < cells.size }
+  claim every pair in result {
+    any contact in contacts {
+      pair == (contact.a, contact.b)
+        and (least_border == 0.0
+          or contact.length >= least_border * polygons.perimeter(cells[contact.a]) - resolution
+          or contact.length >= least_border * polygons.perimeter(cells[contact.b]) - resolution)
+    }
+  }
+
+  // No cell loses a border that's long enough for it, however large the other cell is.
+  claim if 0.0 <= resolution < F64.infinity() {
+    every contact in contacts {
+      if contact.length >= least_border * polygons.perimeter(cells[contact.a])
+          or contact.length >= least_border * polygons.perimeter(cells[contact.b]) {
+        result.has((contact.a, contact.b))
+      }
+    }
+  }
 
   if least_border == 0.0 { return contacts.map(contact => (contact.a, contact.b)) }
 
   // Taking off the resolution keeps a border of exactly that fraction, however it was rounded.
   needed = cells.map(corners => least_border * polygons.perimeter(corners) - resolution)
+  prove every contact in contacts {
+    every i, corners in cells {
+      if 0.0 <= resolution < F64.infinity()
+          and contact.length >= least_border * polygons.perimeter(corners) {
+        contact.length >= needed[i]
+      }
+    }
+  } by {
+    margin_loses_nothing(contact.length, least_border * polygons.perimeter(corners), resolution)
+  }
+
   contacts
     .filter(contact => contact.length >= needed[contact.a] or contact.length >= needed[contact.b])
     .map(contact => (contact.a, contact.b))
@@ -63,4 +92,8 @@ fn sort_without_repeats(edit list: List<Size>) {
 
   list.sort()
   list.dedup()
+}
+
+proof fn margin_loses_nothing(length: F64, limit: F64, margin: F64) {
+  claim if 0.0 <= margin < F64.infinity() and length >= limit { length >= limit - margin }
 }
