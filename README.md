@@ -76,8 +76,8 @@ demo/main.stet draws a larger budget. Build and run it with `stet build demo/mai
 | Call | What it does |
 |-|-|
 | `Boundary(corners)`, `Boundary.rectangle(width, height)` | Checks a convex outline, whose corners may run either way. |
-| `divide(boundary, sites)` | Returns a cell for each `Site { label, position, weight }`, in the same order. |
-| `relax(boundary, sites, rounds)` | The same, after moving each site to its cell's center `rounds` times. The weights don't change. |
+| `divide(boundary, sites, least_border)` | Returns a cell for each `Site { label, position, weight }`, in the same order. The [least border](#neighbors-that-barely-touch) is optional. |
+| `relax(boundary, sites, rounds, least_border)` | The same, after moving each site to its cell's center `rounds` times. The weights don't change. |
 | `fit(boundary, targets, options)` | Finds the weights that give each `Target { label, position, share }` its share of the area. Shares are in any unit. |
 | `fit_tree(boundary, nodes, options)` | Gives each leaf of a tree its share of the area, inside its group's cell. See [Trees](#trees). |
 
@@ -94,6 +94,7 @@ At the default tolerance, floats are too coarse for these, so they can stall a f
 | `tolerance` | 1e-6 | How far an area may be from its target, as a fraction of that target |
 | `max_steps` | 1000 | How often the weights may be adjusted, for each position of the sites. Most fits take 5 to 30 |
 | `centering_rounds` | 0 | How often the sites move to their cells' centers, which makes the cells rounder |
+| `least_border` | 0 | Leaves out [neighbors that barely touch](#neighbors-that-barely-touch) |
 
 Bad input fails with a `BoundaryError` or a `SiteError`. That's an outline that isn't convex or has no area, a number that isn't finite, a coordinate beyond 1e100, no sites, a negative share, no share above 0, or two sites with shares at one position.
 
@@ -114,13 +115,31 @@ A `Node` is `:leaf(label, share)` or `:group(label, children)`. Leaves and group
 
 The verdict is `:fitted` when every node, at every depth, is within the tolerance of its own target. Otherwise it's `:out_of_steps` if any group ran out, or else `:stalled`. `.layout()` works on all three.
 
-`TreeOptions` has the same three options as `FitOptions`, but `centering_rounds` defaults to 20. The steps and rounds are for each group. Each group is tuned more closely than the tolerance, to leave room for those inside it. Centering can't round a cell that's much smaller than its few siblings, which ends up as a corner or a thin slice.
+`TreeOptions` has the same four options as `FitOptions`, but `centering_rounds` defaults to 20. The steps and rounds are for each group. Each group is tuned more closely than the tolerance, to leave room for those inside it. Centering can't round a cell that's much smaller than its few siblings, which ends up as a corner or a thin slice.
 
 A node with no share above 0 is empty. So is one that's too small to draw, which is a miss. At the default tolerance, a leaf under about 1e-14 of the whole can stall a tree, and one under about 1e-20 now and then makes its larger siblings miss too.
 
 A bad tree fails with a `TreeError`: `:no_nodes`, `:no_shares`, or `:bad_share(path)` with the child indexes that lead to the first share that's negative or isn't finite.
 
 On one core, 10,000 leaves in groups of ten take about a second, 100,000 take 11 seconds, and a tree that's 1,000 deep takes 0.3. Shares that differ a millionfold take twice as long in groups of ten. They cost more in large groups: those 10,000 leaves take 10 seconds in groups of 100, and 30 in one group.
+
+## Neighbors that barely touch
+Many neighbors only graze a corner. To leave those out, give any of the four calls a `least_border`, which is a fraction from 0 to 1:
+
+```stet
+divided = cells.divide(field, sites, least_border: 0.01)
+relaxed = cells.relax(field, sites, 5, least_border: 0.01)
+fitted = cells.fit(field, crops, FitOptions { least_border: 0.01 })
+treemap = cells.fit_tree(field, budget, TreeOptions { least_border: 0.01 })
+```
+
+Two cells then list each other when their border is at least that fraction of **either** one's perimeter. That keeps neighbors mutual, and means that a large cell still lists a small one whose border is only long enough for the small one.
+
+- A perimeter is the cell's whole outline, including any sides on the boundary.
+- A border of exactly that fraction counts. To allow for rounding, so does one that's short by no more than `boundary.resolution`. Meeting at a point never does.
+- Only the lists change, and the default of 0 leaves nothing out. A cell may end up with no neighbors.
+- In a tree, it applies to both `neighbors` and `leaf_neighbors`. Each group or leaf has its own cell's perimeter, so two leaves may stay neighbors though their groups don't.
+- A value that's below 0, above 1 or not a number panics, as a bad tolerance does. `LeastBorder.of(x)` tests one first.
 
 ## What's proved
 These hold for every call that returns. The proofs take Stet's own libraries as given.
@@ -131,7 +150,9 @@ These hold for every call that returns. The proofs take Stet's own libraries as 
 - `fit` leaves every site where it was if there's no centering, and never moves one whose share is 0. `relax` never changes a weight.
 - `relax` and `fit` do as many rounds as you ask for. What a round does is only tested.
 - The `steps` that a fit reports are at most `max_steps` times `centering_rounds + 1`, and at least `max_steps` if it's `:out_of_steps`. That the count is true is only tested.
-- If `divide` accepts the sites that `relax` or `fit` returned, it gives exactly their cells. That it accepts them is only tested.
+- If `divide` accepts the sites that `relax` or `fit` returned, it gives exactly their cells for the same `least_border`. That it accepts them is only tested.
+- In `divide`, a `least_border` changes no site or corner, and adds no neighbor. For the other calls, that's only tested.
+- The step that applies `least_border` keeps every border that's at least that fraction of either cell's perimeter, and none that's short of both by more than the resolution. Measuring those lengths, and that each call uses the step rightly, are only tested.
 - `divide`, `relax` and `fit` refuse the bad sites listed above, and no others.
 - A boundary's corners are some of those that you gave. `Boundary` fails with `:bad_corner` exactly when one isn't finite or is beyond 1e100.
 
@@ -142,12 +163,12 @@ For `fit_tree`:
 - Both kinds of neighbors are mutual, and are listed once each in rising order. `neighbors` has only siblings, `leaf_neighbors` has only leaves, and neither has the region itself or an empty one. Whether the right ones are listed is only tested.
 - It refuses a tree with a bad share or with none above 0, and no others. Which error it gives is only tested.
 
-It's also proved that every call ends, and that no index, integer sum or conversion in this package's code can panic. That leaves running out of memory, a `Tolerance` that's out of range, and five calls of `panic`, whose conditions are checked at run time. Three would mean a broken triangulation, one a number that overflowed, and one a fit of 2^56 steps.
+It's also proved that every call ends, and that no index, integer sum or conversion in this package's code can panic. That leaves running out of memory, a `Tolerance` or `LeastBorder` that's out of range, and five calls of `panic`, whose conditions are checked at run time. Three would mean a broken triangulation, one a number that overflowed, and one a fit of 2^56 steps.
 
 ## What's only tested
 The geometry is tested against the definition, on scattered sites, lattices full of ties, crowds of cells that are thinner than rounding, and numbers of every size. The tests allow a gap or an overlap up to ten times the resolution.
 - The cells are convex and cover the boundary without overlap, and each point goes to the right site, up to rounding.
-- Cells are neighbors when they share a border, and not otherwise.
+- Cells are neighbors when they share a border that's long enough, and not otherwise.
 - `area()` is the exact area of the corners, rounded once, and so is a boundary's. `center()` is right.
 - Fits do succeed, even with a tiny share, distant sites, a tight cluster, or a tolerance that a step only just misses. No claim says when a fit may be `:stalled`.
 - A share of 0 gets an empty cell, and centering brings sites near their cells' centers.
