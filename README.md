@@ -142,28 +142,35 @@ Two cells then list each other when their border is at least that fraction of **
 - A value that's below 0, above 1 or not a number panics, as a bad tolerance does. `LeastBorder.of(x)` tests one first.
 
 ## What's proved
-These hold for every call that returns. The proofs take Stet's own libraries as given.
+These hold for every call that returns, and take Stet's own libraries as given. None of them is about geometry. The cells' shapes, which cells touch, and the measuring of areas and lengths are [only tested](#whats-only-tested), and so is that a fit ever succeeds.
+
+For `divide`, `relax` and `fit`:
 - Every site gets exactly one cell, in the caller's order and with its label.
-- Being neighbors is mutual. A cell lists other cells, once each and in rising order. An empty cell lists none, and none lists it. Whether the right ones are listed is only tested.
-- `fit` says `:fitted` exactly when every cell's `area()` is within the tolerance of its entry in `target_areas`. That's checked on every call, from the corners that are returned. Each entry in `area_errors` is the difference of those two.
-- Each entry in `target_areas` is its share, over the total of the shares, times the area of the boundary's corners. It's 0 when the share is, and otherwise at least 2.2e-308. A success gives no area to a site whose share is 0. That's the formula as floats work it out, so how little it rounds is only tested, and so is the routine that measures an area.
+- Being neighbors is mutual. A cell lists other cells, once each and in rising order. An empty cell lists none, and none lists it.
+- They refuse the bad sites listed under [Calls](#calls), and no others.
+- `fit` says `:fitted` exactly when every cell's `area()` is within the tolerance of its target area. That's checked on every call, from the corners that are returned. Each entry in `area_errors` is the area minus the target.
+- A site's target area is its fraction of all the shares, times the boundary's area. It's 0 only when the share is, and a success then gives that site no area. The proof is of the formula in floats, so how little it rounds is only tested.
 - `fit` leaves every site where it was if there's no centering, and never moves one whose share is 0. `relax` never changes a weight.
 - `relax` and `fit` do as many rounds as you ask for. What a round does is only tested.
-- The `steps` that a fit reports are at most `max_steps` times `centering_rounds + 1`, and at least `max_steps` if it's `:out_of_steps`. That the count is true is only tested.
-- If `divide` accepts the sites that `relax` or `fit` returned, it gives exactly their cells for the same `least_border`. That it accepts them is only tested.
-- In `divide`, a `least_border` changes no site or corner, and adds no neighbor. For the other calls, that's only tested.
-- The step that applies `least_border` keeps every border that's at least that fraction of either cell's perimeter, and none that's short of both by more than the resolution. Measuring those lengths, and that each call uses the step rightly, are only tested.
-- `divide`, `relax` and `fit` refuse the bad sites listed above, and no others.
-- A boundary's corners are some of those that you gave. `Boundary` fails with `:bad_corner` exactly when one isn't finite or is beyond 1e100.
+- The `steps` that a fit reports are at most `max_steps` times (`centering_rounds` + 1), and at least `max_steps` if it's `:out_of_steps`. That the count is true is only tested.
+- Passing the sites from `relax` or `fit` to `divide`, with the same `least_border`, gives exactly the same cells. That `divide` doesn't refuse those sites is only tested.
 
 For `fit_tree`:
 - Every node gets exactly one region, in order, with its label, its depth and the right parent and children.
-- It says `:fitted` exactly when every region's `area()` is within the tolerance of its `target_area`. That's checked on every call. Each `area_error` is the difference of those two.
-- A leaf's `target_area` is its share of the whole boundary, by the same formula as in `fit`. A group's is the sum of its children's, rounded once.
-- Both kinds of neighbors are mutual, and are listed once each in rising order. `neighbors` has only siblings, `leaf_neighbors` has only leaves, and neither has the region itself or an empty one. Whether the right ones are listed is only tested.
+- Both kinds of neighbors are mutual, and are listed once each in rising order. `neighbors` has only siblings, `leaf_neighbors` has only leaves, and neither has the region itself or an empty one.
 - It refuses a tree with a bad share or with none above 0, and no others. Which error it gives is only tested.
+- It says `:fitted` exactly when every region's `area()` is within the tolerance of its `target_area`. That's checked on every call. Each `area_error` is the area minus the target.
+- A leaf's `target_area` is its share of the whole boundary, by the same formula as in `fit`. A group's is the sum of its children's, rounded once.
 
-It's also proved that every call ends, and that no index, integer sum or conversion in this package's code can panic. That leaves running out of memory, a `Tolerance` or `LeastBorder` that's out of range, and five calls of `panic`, whose conditions are checked at run time. Three would mean a broken triangulation, one a number that overflowed, and one a fit of 2^56 steps.
+For `least_border`:
+- In `divide`, it changes no site or corner, and adds no neighbor. For the other calls, that's only tested.
+- Of the borders that were found, one is kept if it's at least that fraction of either cell's perimeter, and dropped if it's short of both by more than the resolution. That's proved of the filter that the four calls share. That each call's lists follow the filter is only tested.
+
+For a `Boundary`:
+- Each of its corners is one that you gave. That it keeps the whole of your shape is only tested.
+- It fails with `:bad_corner` exactly when a coordinate isn't finite or is beyond 1e100.
+
+It's also proved that every call ends, and that no index, integer sum or conversion in this package's code can panic. A call can still panic if memory runs out, or if a `Tolerance` or `LeastBorder` is out of range. So can five checks that are made at run time: three for a broken triangulation, one for a number that overflowed, and one for a fit of 2^56 steps.
 
 ## What's only tested
 The geometry is tested against the definition, on scattered sites, lattices full of ties, crowds of cells that are thinner than rounding, and numbers of every size. The tests allow a gap or an overlap up to ten times the resolution.
@@ -176,7 +183,7 @@ The geometry is tested against the definition, on scattered sites, lattices full
 - Convex outlines are accepted, and dented or crossed ones are refused. That's tried on generated outlines, and on every path of up to five different corners on a 3 by 3 grid.
 - In a tree, a group's children cover its cell without overlap, an only child gets all of it, and a cell that's too thin to divide goes to the largest child.
 - Ordinary trees succeed, even 1,000 deep, and their leaves are roundish. The count of their steps, and the choice between `:out_of_steps` and `:stalled`, are right.
-- No input reaches the first four of those panics.
+- No input fails the checks for a broken triangulation or an overflow.
 
 ## How it works
 diagram.stet clips each cell against its rivals in a regular triangulation, which geometry/ builds with exact tests. slivers.stet chooses the cells that are too thin to keep. fitting/ tunes the weights by a damped Newton method, from a start that spreads the cells over the boundary by the order of their sites. tree.stet calls `fit` for each group, from the top down. trees/ lists the nodes, chooses their starting positions, and finds the leaves on the two sides of each border between siblings.
