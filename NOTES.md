@@ -1,7 +1,7 @@
 # Notes
 
 ## Open questions about the spec
-Should the least border ever make neighbors one-sided? Its ticket has each cell go by its own perimeter, so a border can be long enough for a small cell and too short for the large one beside it. But SPEC.md says that being neighbors is always mutual (rules 5 and 9), and the small cell mustn't lose its neighbor (rule 11). So for now both list each other, and the large cell has a neighbor whose border is under its fraction.
+None.
 
 ## Rules that must always hold
 1. The cells cover the boundary, with no gaps and no overlaps, up to rounding.
@@ -20,7 +20,7 @@ Should the least border ever make neighbors one-sided? Its ticket has each cell 
 - The tolerance is a fraction of each cell's own target, so a small cell is as accurate as a large one.
 - A tolerance of 1 or more admits an empty cell, so a fit may then succeed while a site or a node with a share has none.
 - Cells that meet at a point aren't neighbors. Neighbors share a border of some length.
-- The least border leaves a pair out only when their border is under that fraction of both perimeters. A perimeter includes any sides on the boundary. A cell may be left with no neighbors.
+- Neighbors are always mutual, so a pair stays when its border is at least the least border's fraction of either cell's perimeter. A perimeter includes any sides on the boundary. A cell may be left with no neighbors.
 - A border of exactly that fraction counts. So that rounding can't break a tie, so does one that's short by no more than the resolution.
 - A cell's center is the center of its area (the centroid).
 - A cell or a boundary may have any number of sides. It's accepted that tens of thousands take seconds.

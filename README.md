@@ -100,7 +100,7 @@ Bad input fails with a `BoundaryError` or a `SiteError`. That's an outline that 
 
 "Up to rounding" means that any gap or overlap is no thicker than a few times `boundary.resolution`, which is 1e-14 of the boundary's largest coordinate.
 
-On one core, `divide` takes about 3 seconds for a million scattered sites. `fit` takes about 0.1 seconds for 3,000 and 2 seconds for 50,000, or up to ten times that if they're tightly clustered and their shares are very uneven. A cell's cost grows with the square of its number of sides, counting any that the boundary cuts off, so one with 40,000 takes 3 seconds. Each cell that reaches the boundary, or is outside it, also pays for all of its corners, so 40,000 such cells in a boundary of 40,000 corners take 10 seconds.
+On one core, `divide` takes about 3 seconds for a million scattered sites. `fit` takes about 0.1 seconds for 3,000 and 2 seconds for 50,000, or up to ten times that if they're tightly clustered and their shares are very uneven. A cell's cost grows with the square of its number of sides, counting any that the boundary cuts off, so one with 40,000 takes 3 seconds. A heavy site in a large ring makes such a cell, and a ring of 200,000 then takes over a minute. Each cell that reaches the boundary, or is outside it, also pays for all of its corners, so 40,000 such cells in a boundary of 40,000 corners take 10 seconds.
 
 ## Trees
 A `Node` is `:leaf(label, share)` or `:group(label, children)`. Leaves and groups may be siblings, to any depth. `fit_tree` returns a `TreeLayout` with the total of the `steps`, and a flat list of `regions`: one for each node, in your order, each group just before its descendants. They refer to each other by index.
@@ -121,7 +121,7 @@ A node with no share above 0 is empty. So is one that's too small to draw, which
 
 A bad tree fails with a `TreeError`: `:no_nodes`, `:no_shares`, or `:bad_share(path)` with the child indexes that lead to the first share that's negative or isn't finite.
 
-On one core, 10,000 leaves in groups of ten take about a second, 100,000 take 11 seconds, and a tree that's 1,000 deep takes 0.3. Shares that differ a millionfold take twice as long in groups of ten. They cost more in large groups: those 10,000 leaves take 10 seconds in groups of 100, and 30 in one group.
+On one core, 10,000 leaves in groups of ten take about a second, 100,000 take 11 seconds, and a tree that's 1,000 deep takes 0.3. Shares that differ a millionfold take twice as long in groups of ten. They cost more in large groups: those 10,000 leaves take 10 seconds in groups of 100, and 30 in one group. One group of 30,000 very uneven leaves takes minutes.
 
 ## Neighbors that barely touch
 Many neighbors only graze a corner. To leave those out, give any of the four calls a `least_border`, which is a fraction from 0 to 1:
