@@ -12,8 +12,7 @@ import math
 import ./boundary as boundaries
 import ./diagram
 import ./fitting/centering
-import ./fitting/newton { Goal, are_at }
-import ./fitting/start
+import ./fitting/tuning as tunings { Member, Tuning, fractions_of_total }
 import ./geometry/exact { Seed }
 import ./geometry/ordering
 import ./geometry/polygons
@@ -234,35 +233,27 @@ pub fn fit(boundary: Boundary, targets: [Target], options: FitOptions = FitOptio
     are_cells_of_their_sites(boundary, result.layout().cells, options.least_border)
   }
 
-  members = sharers(targets)
-  fractions = fractions_of_total(targets.map(target => target.share))
-  goal = Goal { boundary, targets: members.map(i => fractions[i]), tolerance: options.tolerance }
-  var trial = start.cold(goal, members.map(i => targets[i].position))
+  var tuning = Tuning(boundary, options.tolerance, sharers(targets))
   var steps: Size = 0
   for round in 0..options.centering_rounds {
-    invariant trial.seeds.size == members.size and 0 <= steps <= round * options.max_steps
-    invariant round > 0 or are_at(trial.seeds, members.map(i => targets[i].position))
+    invariant 0 <= steps <= round * options.max_steps
+    invariant every member in tuning.members {
+      is_sharer(member, targets)
+        and (round > 0 or identical(member.position, targets[member.index].position))
+    }
 
-    steps = total_steps(steps, centering.round(edit trial, goal, options.max_steps))
+    steps = total_steps(steps, tuning.center(options.max_steps))
   }
 
+  fractions = fractions_of_total(targets.map(target => target.share))
   target_areas =
     List.filled_by(targets.size, i => target_area(boundary, targets[i].share, fractions[i]))
   prove every i, target in targets { target.share > 0.0 or identical(target_areas[i], 0.0) }
 
-  var last_steps = newton.tune(edit trial, goal, options.max_steps)
-  var sites = tuned_sites(boundary, targets, members, trial.seeds)
-  var layout =
-    lay_out(boundary, sites, target_areas, total_steps(steps, last_steps), options.least_border)
-
-  // The tuning measures its own cells, which rounding may have put just inside the tolerance.
-  if trial.meets(goal) and not layout.is_within(options.tolerance) {
-    closer = Goal { ..goal, tolerance: options.tolerance / 2.0 }
-    last_steps += newton.tune(edit trial, closer, options.max_steps - last_steps)
-    sites = tuned_sites(boundary, targets, members, trial.seeds)
-    layout =
-      lay_out(boundary, sites, target_areas, total_steps(steps, last_steps), options.least_border)
-  }
+  var last_steps = tuning.aim_for(options.tolerance, options.max_steps)
+  cells = tuned_cells(boundary, targets, options, tuning, edit last_steps)
+  area_errors = List.filled_by(cells.size, i => cells[i].area() - target_areas[i])
+  layout = Layout { cells, target_areas, area_errors, steps: total_steps(steps, last_steps) }
 
   prove every cell in layout.cells {
     if (cell.area() - 0.0).abs() <= options.tolerance * 0.0 { not cell.area() > 0.0 }
@@ -274,18 +265,36 @@ pub fn fit(boundary: Boundary, targets: [Target], options: FitOptions = FitOptio
   if last_steps < options.max_steps { :stalled(layout) } else { :out_of_steps(layout) }
 }
 
-fn lay_out(
+// Returns a cell for each target, and adds any steps that it takes to those already taken.
+fn tuned_cells(
   boundary: Boundary,
-  sites: [Site],
-  target_areas: [F64],
-  steps: Size,
-  least_border: LeastBorder,
-) -> Layout {
-  require target_areas.size == sites.size
+  targets: [Target],
+  options: FitOptions,
+  take tuning: Tuning,
+  edit steps: Size,
+) -> List<Cell> {
+  require steps <= options.max_steps
+  require every member in tuning.members { member.index < targets.size }
+  claim are_cells_of_their_sites(boundary, result, options.least_border)
 
-  cells = cells_around(boundary, sites, least_border)
-  area_errors = List.filled_by(cells.size, i => cells[i].area() - target_areas[i])
-  Layout { cells, target_areas, area_errors, steps }
+  cells = cells_around(boundary, tuned_sites(boundary, targets, tuning), options.least_border)
+  if not tuning.trial.meets(tuning.goal) or meets_goal(cells, tuning) { return cells }
+
+  // The tuning measures its own cells, which rounding may have put just inside the tolerance.
+  steps += tuning.aim_for(tuning.goal.tolerance / 2.0, options.max_steps - steps)
+  cells_around(boundary, tuned_sites(boundary, targets, tuning), options.least_border)
+}
+
+fn meets_goal(cells: [Cell], tuning: Tuning) -> Bool {
+  require every member in tuning.members { member.index < cells.size }
+
+  for at, member in tuning.members {
+    wanted = tuning.goal.targets[at] * tuning.goal.boundary.area
+    error = cells[member.index].area() - wanted
+    if not (error.abs() <= tuning.goal.tolerance * wanted) { return false }
+  }
+
+  true
 }
 
 internal fn total_steps(earlier: Size, later: Size) -> Size {
@@ -303,23 +312,18 @@ fn Layout.is_within(self, tolerance: F64) -> Bool {
 }
 
 // Returns a site for each target. Those that aren't members get no area.
-fn tuned_sites(
-  boundary: Boundary,
-  targets: [Target],
-  members: [Size],
-  seeds: [Seed],
-) -> List<Site> {
-  require seeds.size == members.size and members.size > 0
-  require every i in members { i < targets.size }
+fn tuned_sites(boundary: Boundary, targets: [Target], tuning: Tuning) -> List<Site> {
+  require every member in tuning.members { member.index < targets.size }
   claim result.size == targets.size and every i, site in result {
     site.label == targets[i].label
-      and (identical(site.position, targets[i].position)
-        or any at, seed in seeds { members[at] == i and identical(site.position, seed.position) })
+      and (identical(site.position, targets[i].position) or any member in tuning.members {
+        member.index == i and identical(site.position, member.position)
+      })
   }
 
-  weight = losing_weight(boundary, seeds[0])
+  weight = losing_weight(boundary, tuning.trial.seeds[0])
   var all = targets.map(target => Seed { position: target.position, weight })
-  for at, seed in seeds { all[members[at]] = seed }
+  for at, member in tuning.members { all[member.index] = tuning.trial.seeds[at] }
   List.filled_by(targets.size, i => Site {
     label: targets[i].label,
     position: all[i].position,
@@ -327,11 +331,13 @@ fn tuned_sites(
   })
 }
 
-// Checks the targets, and returns the indexes of those that have a share, in `along_curve` order.
-fn sharers(targets: [Target]) -> List<Size> fails SiteError {
+// Checks the targets, and returns those that have a share.
+fn sharers(targets: [Target]) -> List<Member> fails SiteError {
   claim succeeds == are_usable(targets)
   claim if succeeds {
-    result.size > 0 and every i in result { i < targets.size and targets[i].share > 0.0 }
+    result.size > 0 and every member in result {
+      is_sharer(member, targets) and identical(member.position, targets[member.index].position)
+    }
   }
 
   if targets.is_empty() { fail :no_sites }
@@ -355,7 +361,7 @@ fn sharers(targets: [Target]) -> List<Size> fails SiteError {
   }
 
   if members.is_empty() { fail :no_shares }
-  ordering.along_curve(members.map(i => targets[i].position)).map(at => members[at])
+  members.map(i => Member { index: i, position: targets[i].position, share: targets[i].share })
 }
 
 // Equal positions have equal keys, though 0 and -0 have different bits.
@@ -364,16 +370,6 @@ fn position_key(position: Point) -> (u64, u64) {
     if position.x == 0.0 { 0 } else { position.x.bits() },
     if position.y == 0.0 { 0 } else { position.y.bits() },
   )
-}
-
-fn fractions_of_total(shares: [F64]) -> List<F64> {
-  require not shares.is_empty()
-
-  // The plain total could overflow.
-  largest = shares.max() else never
-  scaled = shares.map(share => share / largest)
-  total = math.exact_sum(scaled)
-  scaled.map(share => share / total)
 }
 
 // If a tiny share's area were rounded to 0, an empty cell would meet it.
@@ -407,6 +403,10 @@ spec fn are_usable(targets: [Target]) -> Bool {
         other.share == 0.0 or target.share == 0.0 or other.position != target.position
       }
   }
+}
+
+spec fn is_sharer(member: Member, targets: [Target]) -> Bool {
+  member.index < targets.size and targets[member.index].share > 0.0
 }
 
 spec fn is_cell_per_site(cells: [Cell], sites: [Site]) -> Bool {
