@@ -223,3 +223,9 @@ pub fn expect_fitted(boundary: Boundary, targets: [Target], options: FitOptions,
     expect layout.area_errors[i].is_near(error, 1e-12 * wanted)
   }
 }
+
+// An area that should be 0 has to be exactly that.
+pub fn expect_each_near(found: [F64], wanted: [F64], tolerance: F64 = 1e-6) {
+  expect found.size == wanted.size
+  for i, area in wanted { expect found[i].is_near(area, tolerance * area) }
+}
