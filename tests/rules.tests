@@ -229,3 +229,9 @@ pub fn expect_each_near(found: [F64], wanted: [F64], tolerance: F64 = 1e-6) {
   expect found.size == wanted.size
   for i, area in wanted { expect found[i].is_near(area, tolerance * area) }
 }
+
+// The areas divide the whole in proportion to the shares.
+pub fn expect_proportions(boundary: Boundary, areas: [F64], shares: [F64], tolerance: F64 = 1e-6) {
+  unit = shoelace_area(boundary.corners) / shares.sum()
+  expect_each_near(areas, shares.map(share => share * unit), tolerance)
+}

@@ -1,8 +1,9 @@
 // Shares that are too small to draw, or nearly so, mustn't put the other cells off.
 
+import random { Rng }
 import ../cells { Boundary, FitOptions, Node, Target, TreeOptions, fit, fit_tree }
-import ./rules { expect_each_near, expect_power_diagram, point }
-import ./tree_rules { expect_treemap }
+import ./rules { Shape, expect_each_near, expect_power_diagram, expect_proportions, point }
+import ./tree_rules { expect_treemap, random_tree }
 
 fn screen() -> Boundary { Boundary.rectangle(1200.0, 800.0) }
 
@@ -44,4 +45,87 @@ test "tiny shares don't put a centered fit off" {
   expect_power_diagram(screen(), layout.cells)
   areas = layout.cells.map(cell => cell.area())
   expect_each_near(areas, [0.0, 479_520.48, 959.04096, 479_520.48, 0.0, 0.0])
+}
+
+// Floats are coarser far from the origin, so smaller cells go wrong there sooner.
+fn moved(shape: Shape, offset: F64) -> Boundary {
+  Boundary(shape.boundary().corners.map(corner => corner + point(offset, offset)))
+}
+
+// About half have shares from 1 to 100. The rest are tiny, and are between the given two.
+fn mixed_targets(edit rng: Rng, offset: F64, most: F64, least: F64) -> List<Target> {
+  is_row = rng.chance(0.5)
+  List.filled_by(3 + rng.below(10), i => {
+    at = point(4.0 * rng.float(), if is_row { 1.0 } else { 4.0 * rng.float() })
+    is_tiny = i > 0 and rng.chance(0.5)
+    share = if is_tiny { most * (least / most).pow(rng.float()) } else { 100.0.pow(rng.float()) }
+    Target { label: "{i}", position: at + point(offset, offset), share }
+  })
+}
+
+test "shares that are too small to draw leave the boundary to the others" (
+  shape: Shape,
+  seed: u32,
+) {
+  var rng = random.new(seed)
+  offset = [0.0, 1e4][rng.below(2)]
+  boundary = moved(shape, offset)
+  targets = mixed_targets(edit rng, offset, 0.9e-16, [1e-30, 1e-300][rng.below(2)])
+  options = FitOptions { tolerance: [0.01, 1e-6][rng.below(2)], centering_rounds: rng.below(4) }
+  outcome = fit(boundary, targets, options)
+  found = outcome.layout().cells
+  expect_power_diagram(boundary, found)
+
+  shares = targets.map(target => if target.share < 1.0 { 0.0 } else { target.share })
+  expect_proportions(boundary, found.map(cell => cell.area()), shares, options.tolerance)
+  expect if shares.has(0.0) { outcome is :stalled(_) } else { outcome is :fitted(_) }
+}
+
+// These are above the limit, but floats can't always draw them.
+test "shares that are barely drawable don't stall the others" (shape: Shape, seed: u32) {
+  check_barely_drawable(shape, seed)
+}
+
+test "tiny shares that stall a fit are left out, though they're above the limit" {
+  check_barely_drawable(:disk, 32)
+}
+
+fn check_barely_drawable(shape: Shape, seed: u32) {
+  var rng = random.new(seed)
+  offset = [0.0, 1e4][rng.below(2)]
+  boundary = moved(shape, offset)
+  targets = mixed_targets(edit rng, offset, 1e-10, 1e-15)
+  outcome = fit(boundary, targets, FitOptions { centering_rounds: rng.below(4) })
+
+  // That verdict promises nothing, except that more steps may help.
+  if outcome is :out_of_steps(_) { return }
+
+  // The others may also get the area of the tiny shares, if those are left out.
+  layout = outcome.layout()
+  tolerance = 1e-6 + targets.sum(target => if target.share < 1.0 { target.share } else { 0.0 })
+  for i, target in targets {
+    whole = if target.share < 1.0 { boundary.area } else { layout.target_areas[i] }
+    expect layout.area_errors[i].abs() <= tolerance * whole
+  }
+}
+
+// Gives each leaf that has no share one that's too small to draw.
+fn with_dust(edit rng: Rng, nodes: [Node]) -> List<Node> {
+  nodes.map(node => match node {
+    :leaf(label, share) => Node.leaf(label, max(share, 0.9e-16 * 1e-12.pow(rng.float())))
+    :group(label, children) => Node.group(label, with_dust(edit rng, children))
+  })
+}
+
+test "leaves that are too small to draw change no cell, at any depth" (shape: Shape, seed: u32) {
+  var rng = random.new(seed)
+  boundary = moved(shape, [0.0, 1e4][rng.below(2)])
+  nodes = random_tree(edit rng, [100.0, 1e14][rng.below(2)]) + leaves([0.0, 0.0, 0.0])
+  dusty = with_dust(edit rng, nodes)
+  options = TreeOptions { centering_rounds: [0, 2, 20][rng.below(3)] }
+  outcome = fit_tree(boundary, dusty, options)
+  expect_treemap(boundary, dusty, options, outcome)
+  expect outcome is not :fitted(_)
+  expect outcome.layout().regions.map(region => region.corners)
+    == fit_tree(boundary, nodes, options).layout().regions.map(region => region.corners)
 }
