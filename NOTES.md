@@ -15,6 +15,7 @@ None.
 9. Every node gets exactly one result, and both kinds of neighbors are mutual.
 10. The least border changes only the lists of neighbors, and at 0 it leaves none out.
 11. A cell never loses a neighbor whose border is at least the least border's fraction of its perimeter, up to rounding.
+12. A share that's too small to draw takes no visible area, and doesn't spoil the other cells' proportions.
 
 ## Other rules that a user would notice
 - The tolerance is a fraction of each cell's own target, so a small cell is as accurate as a large one.
@@ -30,6 +31,7 @@ None.
 - A shared border shorter than four times the resolution counts as a point.
 - A boundary drops repeated corners, corners along a side, and dents within the resolution. It's refused if it's no wider than the resolution, or if its area is under 1e-200.
 - A share of 0 gets an empty cell, and a weight low enough to keep it empty. That site may be on top of another.
+- A share that's too small to draw is treated in the same way, but keeps its target area.
 - A share above 0 never has a target area of 0. One that would round to 0 is given as 2.2e-308, which no cell can meet with a tolerance under 1.
 - A site whose cell is empty doesn't move when sites are centered.
 - Centering runs for exactly the number of rounds asked for. The weights are tuned after the last move, so sites end near their centers and not exactly on them.
@@ -46,6 +48,7 @@ In a tree:
 - A node lists the siblings that it borders, and a leaf also lists all the leaves that it borders. Short borders are judged at the whole boundary's resolution.
 - The least border applies to both lists, by the perimeters of the two nodes' own cells. Two leaves may stay neighbors though their groups don't.
 - A leaf with share 0 is empty, as is a group with no share above 0 inside it, and everything inside an empty cell. Empty nodes have no neighbors.
+- A leaf that's too small to draw still counts toward its groups' targets, but not toward their cells. So a group that's tiny itself can miss by that much.
 - If a group's cell is too thin to divide, its largest child gets it, or the first of those that tie. A cell is too thin when dividing it would leave that child nothing, or when its children's starting positions round to the same point.
 - Any other child whose part of its parent's cell is no more than the resolution squared is empty, even with no steps allowed.
 - An empty top-level list is refused, as is a tree with no share above 0, and a share that's negative or isn't finite. The first such leaf is named by its path of child indexes.

@@ -85,6 +85,8 @@ A `Cell` has its `site`, its `corners` (counterclockwise if y points up, and non
 
 `fit` returns `:fitted`, `:out_of_steps` or `:stalled` (no step helps, as when floats are too coarse). Each holds a `Layout` with the `cells`, their `target_areas`, the remaining `area_errors` and the number of `steps`. `.layout()` gets it from any of the three.
 
+**A share under 1e-16 of the total is too small to draw.** Its cell is empty, which is a miss, and the others get the cells that they would if it were 0. Floats can't always draw one under 1e-9 either, so if a fit stalls with a larger share off its target, those are left empty too.
+
 At the default tolerance, floats are too coarse for these, so they can stall a fit. The lengths are rough, and are for a boundary that's 1 across and near the origin.
 - A cell that has to be thinner than 1e-10, as when sites on one line have very uneven shares. A looser tolerance helps.
 - Sites that are within 1e-9 of each other in two or more places, or a site that's more than 1e9 away. The limits are nearer with many sites, or in a very thin boundary. A round of centering usually cures these, but it can't move a site that's too far away to get a cell at all.
@@ -117,7 +119,7 @@ The verdict is `:fitted` when every node, at every depth, is within the toleranc
 
 `TreeOptions` has the same four options as `FitOptions`, but `centering_rounds` defaults to 20. The steps and rounds are for each group. Each group is tuned more closely than the tolerance, to leave room for those inside it. Centering can't round a cell that's much smaller than its few siblings, which ends up as a corner or a thin slice.
 
-A node with no share above 0 is empty. So is one that's too small to draw, which is a miss. At the default tolerance, a leaf under about 1e-14 of the whole can stall a tree, and one under about 1e-20 now and then makes its larger siblings miss too.
+A node with no share above 0 is empty. So is a leaf under 1e-16 of the whole tree, at any depth. That's a miss, but every other node gets the cell that it would if the share were 0. At the default tolerance, a leaf under about 1e-12 of the whole can miss its own target, and so stall a tree.
 
 A bad tree fails with a `TreeError`: `:no_nodes`, `:no_shares`, or `:bad_share(path)` with the child indexes that lead to the first share that's negative or isn't finite.
 
@@ -178,6 +180,7 @@ The geometry is tested against the definition, on scattered sites, lattices full
 - Cells are neighbors when they share a border that's long enough, and not otherwise.
 - `area()` is the exact area of the corners, rounded once, and so is a boundary's. `center()` is right.
 - Fits do succeed, even with a tiny share, distant sites, a tight cluster, or a tolerance that a step only just misses. No claim says when a fit may be `:stalled`.
+- A share that's too small to draw gets an empty cell, and doesn't put the others off, in a fit or a tree.
 - A share of 0 gets an empty cell, and centering brings sites near their cells' centers.
 - An error names the right site or corner.
 - Convex outlines are accepted, and dented or crossed ones are refused. That's tried on generated outlines, and on every path of up to five different corners on a 3 by 3 grid.

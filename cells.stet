@@ -133,7 +133,7 @@ fn cells_around(boundary: Boundary, sites: [Site], least_border: LeastBorder) ->
 }
 
 // A site that asks for a part of the boundary's area. Shares are in any unit, since each is divided
-// by their total. A share of 0 gets an empty cell.
+// by their total. A share of 0 gets an empty cell, and so does one that's too small to draw.
 pub data Target { label: Text, position: Point, share: F64 }
 
 pub type Tolerance = F64 where 0.0 <= it < F64.infinity()
@@ -250,7 +250,7 @@ pub fn fit(boundary: Boundary, targets: [Target], options: FitOptions = FitOptio
     List.filled_by(targets.size, i => target_area(boundary, targets[i].share, fractions[i]))
   prove every i, target in targets { target.share > 0.0 or identical(target_areas[i], 0.0) }
 
-  var last_steps = tuning.aim_for(options.tolerance, options.max_steps)
+  var last_steps = tuning.settle(options.max_steps)
   cells = tuned_cells(boundary, targets, options, tuning, edit last_steps)
   area_errors = List.filled_by(cells.size, i => cells[i].area() - target_areas[i])
   layout = Layout { cells, target_areas, area_errors, steps: total_steps(steps, last_steps) }

@@ -117,7 +117,7 @@ pub fn fit_tree(boundary: Boundary, nodes: [Node], options: TreeOptions = TreeOp
   outline = Outline(nodes)
   shares = leaf_shares(outline)
   target_areas = node_targets(boundary, outline, shares)
-  nesting = nest(boundary, outline, group_shares(outline, shares), target_areas, options)
+  nesting = nest(boundary, outline, drawn_shares(shares), options)
   regions = regions_of(outline, nesting, target_areas, options.least_border, boundary.resolution)
   is_within = regions.all(each => each.area_error.abs() <= options.tolerance * each.target_area)
   layout = TreeLayout { regions, steps: nesting.steps }
@@ -229,6 +229,14 @@ fn leaf_shares(outline: Outline) -> List<F64> fails TreeError {
   shares
 }
 
+// A leaf that's too small to draw mustn't add to its groups' cells, or its siblings would get that.
+fn drawn_shares(shares: [F64]) -> List<F64> {
+  require not shares.is_empty()
+
+  fractions = fractions_of_total(shares)
+  List.filled_by(shares.size, i => if tunings.is_drawable(fractions[i]) { shares[i] } else { 0.0 })
+}
+
 fn node_targets(boundary: Boundary, outline: Outline, shares: [F64]) -> List<F64> {
   require shares.size == outline.entries.size > 0
   claim result.size == shares.size and every i, entry in outline.entries {
@@ -257,16 +265,12 @@ fn group_shares(outline: Outline, shares: [F64]) -> List<F64> {
 
 // Divides the boundary among the top-level nodes, and then each group's cell among its children.
 // The result has a polygon for each node, and the seams of all the groups.
-fn nest(
-  boundary: Boundary,
-  outline: Outline,
-  shares: [F64],
-  target_areas: [F64],
-  options: TreeOptions,
-) -> Division {
-  require shares.size == target_areas.size == outline.entries.size
+fn nest(boundary: Boundary, outline: Outline, own_shares: [F64], options: TreeOptions) -> Division {
+  require own_shares.size == outline.entries.size > 0
   claim is_nesting_of(outline, result)
 
+  shares = group_shares(outline, own_shares)
+  target_areas = node_targets(boundary, outline, own_shares)
   heights = outline.heights()
   var all = Division { polygons: List.filled(shares.size, List<Point>()) }
   for turn in 0..shares.size + 1 {

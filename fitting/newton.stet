@@ -68,11 +68,15 @@ pub fn Trial.meets(self, goal: Goal) -> Bool {
   @worst_error(goal) <= goal.tolerance
 }
 
-fn Trial.worst_error(self, goal: Goal) -> F64 {
+// Cells whose targets are under the least don't count.
+pub fn Trial.worst_error(self, goal: Goal, least_target: F64 = 0.0) -> F64 {
   require goal.targets.size == @seeds.size
 
   var worst = 0.0
-  for i, target in goal.targets { worst = max(worst, (@areas[i] - target).abs() / target) }
+  for i, target in goal.targets {
+    if target >= least_target { worst = max(worst, (@areas[i] - target).abs() / target) }
+  }
+
   worst
 }
 

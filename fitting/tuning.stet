@@ -1,4 +1,5 @@
-// The sites that a fit is tuning, with their goal and their cells so far.
+// The sites that a fit is tuning, with their goal and their cells so far. Newton's method moves all
+// the weights together, so a site that can't get its area holds back the rest, and is left out.
 
 import math
 import ../boundary { Boundary }
@@ -8,10 +9,16 @@ import ./centering
 import ./newton { Goal, Trial }
 import ./start
 
+// A share under this fraction of the total is too small to draw. It's about a float's precision.
+const least_fraction = 1e-16
+
+// One under this fraction may be too, if its cell has to be a strip or is far from the origin.
+const doubtful_fraction = 1e-9
+
 // A site that has a share, and its index in the caller's list.
 pub data Member { index: Size, position: Point, share: F64 }
 
-// The goal divides the boundary among the members, and each has a seed in the trial.
+// The goal divides the boundary among the members alone, and each has a seed in the trial.
 pub type Tuning {
   pub readonly members: List<Member>,
   pub readonly goal: Goal,
@@ -29,6 +36,17 @@ pub spec fn are_among(members: [Member], all: [Member]) -> Bool {
 pub fn Tuning.new(boundary: Boundary, tolerance: F64, given: [Member]) -> Tuning {
   require not given.is_empty()
   claim are_among(result.members, given)
+
+  var tuning = cold(boundary, tolerance, given)
+  _ = tuning.keep(tuning.goal.targets.map(fraction => is_drawable(fraction)))
+  tuning
+}
+
+pub fn is_drawable(fraction: F64) -> Bool { fraction >= least_fraction }
+
+fn cold(take boundary: Boundary, tolerance: F64, given: [Member]) -> Tuning {
+  require not given.is_empty()
+  claim are_among(result.members, given) and result.members.size == given.size
 
   members = ordering.along_curve(given.map(member => member.position)).map(at => given[at])
   targets = fractions_of_total(members.map(member => member.share))
@@ -56,10 +74,42 @@ pub fn Tuning.center(edit self, max_steps: Size) -> Size {
   steps
 }
 
+// Tunes the weights, and returns the number of steps that it took. If that stalls with a visible
+// cell off its target, it starts again without the members that may be to blame.
+pub fn Tuning.settle(edit self, max_steps: Size) -> Size {
+  claim result <= max_steps and are_among(@members, old @members)
+
+  var steps = 0
+  loop {
+    invariant 0 <= steps <= max_steps and are_among(@members, old @members)
+    decreases @members.size
+
+    steps += newton.tune(edit @trial, @goal, max_steps - steps)
+    is_spoiled = @trial.worst_error(@goal, least_target: doubtful_fraction) > @goal.tolerance
+    if steps == max_steps or not is_spoiled { return steps }
+
+    is_large = @goal.targets.map(fraction => fraction >= doubtful_fraction)
+    if not @keep(is_large) { return steps }
+  }
+}
+
 // Tunes the weights to this tolerance from now on, and returns the number of steps that it took.
 pub fn Tuning.aim_for(edit self, tolerance: F64, max_steps: Size) -> Size {
   claim result <= max_steps and identical(@members, old @members)
 
   @goal.tolerance = tolerance
   newton.tune(edit @trial, @goal, max_steps)
+}
+
+// Starts again with just the members that are marked, unless that's all or none of them. Returns
+// whether it did.
+fn Tuning.keep(edit self, is_kept: [Bool]) -> Bool {
+  require is_kept.size == @members.size
+  claim are_among(@members, old @members)
+  claim if result { @members.size < old @members.size } else { @members.size == old @members.size }
+
+  kept = ordering.indexes(@members.size).filter(at => is_kept[at]).map(at => @members[at])
+  if kept.is_empty() or kept.size == @members.size { return false }
+  self = cold(@goal.boundary, @goal.tolerance, kept)
+  true
 }

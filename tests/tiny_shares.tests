@@ -47,6 +47,20 @@ test "tiny shares don't put a centered fit off" {
   expect_each_near(areas, [0.0, 479_520.48, 959.04096, 479_520.48, 0.0, 0.0])
 }
 
+test "the limit is 1e-16 of all the shares" {
+  share = each(0.99e-16, 1.01e-16)
+  targets = [
+    Target { label: "large", position: point(600.0, 400.0), share: 1.0 },
+    Target { label: "tiny", position: point(1.0, 1.0), share },
+  ]
+
+  expect (fit(screen(), targets) is :fitted(_)) == (share > 1e-16)
+
+  // It's a larger part of its group.
+  nodes = [Node.leaf("large", 1.0), Node.group("small", leaves([1e-12, share]))]
+  expect fit_tree(screen(), nodes).layout().regions[3].is_empty() == (share < 1e-16)
+}
+
 // Floats are coarser far from the origin, so smaller cells go wrong there sooner.
 fn moved(shape: Shape, offset: F64) -> Boundary {
   Boundary(shape.boundary().corners.map(corner => corner + point(offset, offset)))

@@ -183,8 +183,8 @@ test "a group that's too small to draw isn't a success, or a refusal" {
   expect checked(field(), nodes, TreeOptions { tolerance: 1.0 }) is :fitted(_)
 }
 
-test "a tiny leaf is drawn if floats can draw it" {
-  (share, tolerance) = each((1e-13, 1e-6), (1e-22, 0.1))
+test "a tiny leaf is drawn if it's above the limit" {
+  (share, tolerance) = each((1e-13, 1e-6), (2e-15, 0.1))
   nodes = [home(), food(share)]
   expect checked(field(), nodes, TreeOptions { tolerance }) is :fitted(_)
 }
