@@ -186,6 +186,7 @@ The geometry is tested against the definition, on scattered sites, lattices full
 - Convex outlines are accepted, and dented or crossed ones are refused. That's tried on generated outlines, and on every path of up to five different corners on a 3 by 3 grid.
 - In a tree, a group's children cover its cell without overlap, an only child gets all of it, and a cell that's too thin to divide goes to the largest child.
 - Ordinary trees succeed, even 1,000 deep, and their leaves are roundish. The count of their steps, and the choice between `:out_of_steps` and `:stalled`, are right.
+- Sites on a line are divided quickly, whichever way it points and wherever a run of them gets no cell.
 - No input fails the checks for a broken triangulation or an overflow.
 
 ## How it works

@@ -19,7 +19,8 @@ pub type Triangulation {
   pub readonly seeds: List<Seed>,
   triangles: List<Triangle>,
   vacant: List<Size> = [],
-  newest: Size = 0,
+  // A triangle at the last seed that was tried. The walk to the next one starts there.
+  latest: Size = 0,
   // The rest is scratch space for `insert`.
   rim: List<Side> = [],
   triangle_from: List<Size>,
@@ -27,7 +28,7 @@ pub type Triangulation {
   // Every index is that of a seed or a triangle.
   claim every triangle in @triangles { triangle.is_within(@seeds.size, @triangles.size) }
   claim every side in @rim { side.is_within(@seeds.size, @triangles.size) }
-  claim @newest < @triangles.size and every at in @vacant { at < @triangles.size }
+  claim @latest < @triangles.size and every at in @vacant { at < @triangles.size }
   claim @triangle_from.size == @seeds.size and every at in @triangle_from { at < @triangles.size }
 
 spec fn Triangle.is_within(self, seeds: Int, triangles: Int) -> Bool {
@@ -89,9 +90,10 @@ fn surrounding(seeds: [Seed], region: [Point]) -> List<Seed> {
 fn Triangulation.insert(edit self, seed: Size) {
   require seed < @seeds.size
 
-  start = @locate(@seeds[seed].position)
-  if @is_beaten(start, seed) {
-    @dig_hole(start, seed)
+  // This moves on even if the seed wins nothing, or a run of those would each walk the whole way.
+  @latest = @locate(@seeds[seed].position)
+  if @is_beaten(@latest, seed) {
+    @dig_hole(@latest, seed)
     @fill_hole(seed)
   }
 }
@@ -101,7 +103,7 @@ fn Triangulation.insert(edit self, seed: Size) {
 fn Triangulation.locate(self, point: Point) -> Size {
   claim result < @triangles.size
 
-  var at = @newest
+  var at = @latest
   for _ in 0..@triangles.size {
     side = @side_facing(at, point) else return at
     at = @triangles[at].across[side] else panic("every seed is inside the surrounding three")
@@ -175,17 +177,17 @@ fn Triangulation.fill_hole(edit self, seed: Size) {
 
   for side in @rim {
     triangle = Triangle { corners: [side.from, side.to, seed], across: [side.outside, none, none] }
-    @newest = @vacant.pop() else @triangles.size
-    if @newest == @triangles.size {
+    @latest = @vacant.pop() else @triangles.size
+    if @latest == @triangles.size {
       @triangles.push(triangle)
     } else {
-      @triangles[@newest] = triangle
+      @triangles[@latest] = triangle
     }
 
-    @triangle_from[side.from] = @newest
+    @triangle_from[side.from] = @latest
     if side.outside is some(other) {
       k = @triangles[other].corners.find(side.to) else panic("adjacent triangles share corners")
-      @triangles[other].across[k] = @newest
+      @triangles[other].across[k] = @latest
     }
   }
 
