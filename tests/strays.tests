@@ -1,7 +1,11 @@
 // A site that's too far away to get a cell mustn't leave the others untuned.
 
+import math { tau }
+import random
 import ../cells { Boundary, FitOptions, Target, fit }
-import ./rules { expect_each_near, expect_fitted, expect_power_diagram, point }
+import ./rules {
+  Shape, expect_each_near, expect_fitted, expect_power_diagram, expect_proportions, point,
+}
 
 fn field() -> Boundary { Boundary.rectangle(100.0, 60.0) }
 
@@ -29,4 +33,39 @@ test "a site that's a billion away is still fitted" {
   targets = [target(10.0, 10.0), target(50.0, 30.0), target(1e9, 1e9)]
   options = FitOptions { centering_rounds: each(0, 20) }
   expect_fitted(field(), targets, options, fit(field(), targets, options))
+}
+
+test "sites at any distance leave those with cells in proportion" (shape: Shape, seed: u32) {
+  check_distant_sites(shape, seed)
+}
+
+// Each distant site may be fitted or left empty, and the verdict has to say which.
+fn check_distant_sites(shape: Shape, seed: u32) {
+  var rng = random.new(seed)
+  near = List.filled_by(1 + rng.below(10), _ => point(rng.float(), rng.float()) * 4.0)
+  farthest = [1e12, 1e20, 1e99][rng.below(3)]
+  far = List.filled_by(1 + rng.below(3), _ => {
+    angle = tau * if rng.chance(0.3) { F64(rng.below(8)) / 8.0 } else { rng.float() }
+    point(angle.cos(), angle.sin()) * 1e3 * (farthest / 1e3).pow(rng.float())
+  })
+
+  targets = (near + far).map(at => target(at.x, at.y, 10.0.pow(rng.float())))
+  options = FitOptions { tolerance: [0.01, 1e-6][rng.below(2)], centering_rounds: rng.below(3) }
+  outcome = fit(shape.boundary(), targets, options)
+  found = outcome.layout().cells
+  expect_power_diagram(shape.boundary(), found)
+
+  shares = List.filled_by(targets.size, i => {
+    is_left_out = found[i].is_empty() and targets[i].position.length() > 1e6
+    if is_left_out { 0.0 } else { targets[i].share }
+  })
+
+  expect_proportions(shape.boundary(), found.map(cell => cell.area()), shares, options.tolerance)
+  expect_proportions(
+    shape.boundary(),
+    outcome.layout().target_areas,
+    targets.map(each => each.share),
+    1e-12,
+  )
+  if shares.has(0.0) { expect outcome is :stalled(_) } else { expect outcome is :fitted(_) }
 }
