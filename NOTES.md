@@ -1,7 +1,7 @@
 # Notes
 
 ## Open questions about the spec
-None.
+Should a distant site keep a cell that only just misses? The ticket leaves a site empty when it's "too far away to be given a cell". Without centering, one that's 1e10 to 1e16 times the boundary's width away can get a cell, but too coarsely for it and its neighbors to meet the tolerance. For now it's left empty, so that the others keep their proportions (rule 13).
 
 ## Rules that must always hold
 1. The cells cover the boundary, with no gaps and no overlaps, up to rounding.
@@ -16,6 +16,7 @@ None.
 10. The least border changes only the lists of neighbors, and at 0 it leaves none out.
 11. A cell never loses a neighbor whose border is at least the least border's fraction of its perimeter, up to rounding.
 12. A share that's too small to draw takes no visible area, and doesn't spoil the other cells' proportions.
+13. Nor does a site that's too far away to get a cell. Errors and the verdict still go by the targets that I asked for.
 
 ## Other rules that a user would notice
 - The tolerance is a fraction of each cell's own target, so a small cell is as accurate as a large one.
@@ -31,7 +32,9 @@ None.
 - A shared border shorter than four times the resolution counts as a point.
 - A boundary drops repeated corners, corners along a side, and dents within the resolution. It's refused if it's no wider than the resolution, or if its area is under 1e-200.
 - A share of 0 gets an empty cell, and a weight low enough to keep it empty. That site may be on top of another.
-- A share that's too small to draw is treated in the same way, but keeps its target area.
+- A share that's too small to draw, or a site that's too far away, is treated in the same way, but keeps its target area and its given position.
+- A distant site is only left out if a share of at least 1e-9 misses. Those within a tenth of the farthest's distance go with it, unless that's all of the sites.
+- A site that's over 1e18 times the boundary's length away is left out before centering, and its share doesn't make the others too small to draw. But if rounding happens to give such a site a cell, centering brings it in.
 - A share above 0 never has a target area of 0. One that would round to 0 is given as 2.2e-308, which no cell can meet with a tolerance under 1.
 - A site whose cell is empty doesn't move when sites are centered.
 - Centering runs for exactly the number of rounds asked for. The weights are tuned after the last move, so sites end near their centers and not exactly on them.

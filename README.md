@@ -87,9 +87,11 @@ A `Cell` has its `site`, its `corners` (counterclockwise if y points up, and non
 
 **A share under 1e-16 of the total is too small to draw.** Its cell is empty, which is a miss, and the others get the cells that they would if it were 0. Floats can't always draw one under 1e-9 either, so if a fit stalls with a larger share off its target, those are left empty too.
 
+**A site is too far away if a fit stalls with it, and it's more than a million times the square root of the boundary's area from the boundary's box.** Its cell is empty, and the others divide the boundary in proportion to their shares. The target areas don't change, so the fit is `:stalled`. Such sites go a few at a time, farthest first, and the nearest never goes. A site that can be fitted is, so without centering the limit is usually about 1e9 times the boundary's width, and with it about 1e16.
+
 At the default tolerance, floats are too coarse for these, so they can stall a fit. The lengths are rough, and are for a boundary that's 1 across and near the origin.
 - A cell that has to be thinner than 1e-10, as when sites on one line have very uneven shares. A looser tolerance helps.
-- Sites that are within 1e-9 of each other in two or more places, or a site that's more than 1e9 away. The limits are nearer with many sites, or in a very thin boundary. A round of centering usually cures these, but it can't move a site that's too far away to get a cell at all.
+- Sites that are within 1e-9 of each other in two or more places, or are all more than 1e9 away. The limits are nearer with many sites, or in a very thin boundary. A round of centering usually cures these.
 
 | Option | Default | Meaning |
 |-|-|-|
@@ -181,6 +183,7 @@ The geometry is tested against the definition, on scattered sites, lattices full
 - `area()` is the exact area of the corners, rounded once, and so is a boundary's. `center()` is right.
 - Fits do succeed, even with a tiny share, distant sites, a tight cluster, or a tolerance that a step only just misses. No claim says when a fit may be `:stalled`.
 - A share that's too small to draw gets an empty cell, and doesn't put the others off, in a fit or a tree.
+- A site that's too far away gets an empty cell, and the others are in proportion.
 - A share of 0 gets an empty cell, and centering brings sites near their cells' centers.
 - An error names the right site or corner.
 - Convex outlines are accepted, and dented or crossed ones are refused. That's tried on generated outlines, and on every path of up to five different corners on a 3 by 3 grid.

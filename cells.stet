@@ -233,7 +233,8 @@ pub fn fit(boundary: Boundary, targets: [Target], options: FitOptions = FitOptio
     are_cells_of_their_sites(boundary, result.layout().cells, options.least_border)
   }
 
-  var tuning = Tuning(boundary, options.tolerance, sharers(targets))
+  var tuning =
+    Tuning(boundary, options.tolerance, sharers(targets), will_center: options.centering_rounds > 0)
   var steps: Size = 0
   for round in 0..options.centering_rounds {
     invariant 0 <= steps <= round * options.max_steps

@@ -45,6 +45,12 @@ pub fn Trial.new(boundary: Boundary, take seeds: List<Seed>) -> Trial {
   Trial { seeds, diagram, areas }
 }
 
+pub fn Trial.has_cell(self, seed: Size) -> Bool {
+  require seed < @seeds.size
+
+  @areas[seed] > 0.0
+}
+
 pub fn Trial.has_every_cell(self) -> Bool { @areas.all(area => area > 0.0) }
 
 pub fn Trial.smallest_area(self) -> F64 { @areas.min() else 0.0 }

@@ -5,6 +5,7 @@ import math
 import ../boundary { Boundary }
 import ../geometry/exact { Point }
 import ../geometry/ordering
+import ../geometry/polygons
 import ./centering
 import ./newton { Goal, Trial }
 import ./start
@@ -14,6 +15,14 @@ const least_fraction = 1e-16
 
 // One under this fraction may be too, if its cell has to be a strip or is far from the origin.
 const doubtful_fraction = 1e-9
+
+// A site may be too far away for its cell to be tuned, if it's this many times the square root of
+// the boundary's area from it.
+const doubtful_distance = 1e6
+
+// From this many times the boundary's length away, the finest change of a site's weight moves its
+// border past the whole boundary.
+const hopeless_distance = 1e18
 
 // A site that has a share, and its index in the caller's list.
 pub data Member { index: Size, position: Point, share: F64 }
@@ -33,11 +42,18 @@ pub spec fn are_among(members: [Member], all: [Member]) -> Bool {
   }
 }
 
-pub fn Tuning.new(boundary: Boundary, tolerance: F64, given: [Member]) -> Tuning {
+pub fn Tuning.new(
+  boundary: Boundary,
+  tolerance: F64,
+  given: [Member],
+  will_center: Bool,
+) -> Tuning {
   require not given.is_empty()
   claim are_among(result.members, given)
 
+  // The sites that are out of reach go first, so that their shares don't make others look tiny.
   var tuning = cold(boundary, tolerance, given)
+  _ = tuning.keep(tuning.within_reach(will_center))
   _ = tuning.keep(tuning.goal.targets.map(fraction => is_drawable(fraction)))
   tuning
 }
@@ -89,7 +105,7 @@ pub fn Tuning.settle(edit self, max_steps: Size) -> Size {
     if steps == max_steps or not is_spoiled { return steps }
 
     is_large = @goal.targets.map(fraction => fraction >= doubtful_fraction)
-    if not @keep(is_large) { return steps }
+    if not @keep(@without_farthest()) and not @keep(is_large) { return steps }
   }
 }
 
@@ -112,4 +128,34 @@ fn Tuning.keep(edit self, is_kept: [Bool]) -> Bool {
   if kept.is_empty() or kept.size == @members.size { return false }
   self = cold(@goal.boundary, @goal.tolerance, kept)
   true
+}
+
+// Marks all but the hopeless sites, so that the rest are tuned while they're centered. They all
+// stay for now if the fit might succeed with them, because rounding has happened to give one a
+// cell.
+fn Tuning.within_reach(self, will_center: Bool) -> List<Bool> {
+  (low, high) = polygons.bounds(@goal.boundary.corners)
+  limit = hopeless_distance * (high - low).length()
+  is_near = @distances().map(distance => distance <= limit)
+  is_lucky = if will_center {
+    ordering.indexes(@members.size).any(at => not is_near[at] and @trial.has_cell(at))
+  } else {
+    @trial.has_every_cell()
+  }
+
+  is_near.map(each => each or is_lucky)
+}
+
+// Marks all but the farthest of the doubtful sites. The nearer ones may do well without those.
+fn Tuning.without_farthest(self) -> List<Bool> {
+  distances = @distances()
+  farthest = distances.max() else never
+  limit = max(doubtful_distance * @goal.boundary.area.sqrt(), farthest / 10.0)
+  distances.map(distance => distance <= limit)
+}
+
+// Returns how far each member is from the upright box around the boundary.
+fn Tuning.distances(self) -> List<F64> {
+  (low, high) = polygons.bounds(@goal.boundary.corners)
+  @members.map(member => (member.position - member.position.max(low).min(high)).length())
 }

@@ -69,3 +69,42 @@ fn check_distant_sites(shape: Shape, seed: u32) {
   )
   if shares.has(0.0) { expect outcome is :stalled(_) } else { expect outcome is :fitted(_) }
 }
+
+test "the others are centered as if a missing position weren't there" {
+  options = FitOptions { centering_rounds: 20 }
+  found = fit(field(), crops() + [target(-3.4e38, 20.0, 4.0)], options).layout().cells
+  expect found[..3].map(cell => cell.site)
+    == fit(field(), crops(), options).layout().cells.map(cell => cell.site)
+}
+
+test "a stray's share doesn't make the others too small to draw" {
+  found = fit(field(), crops() + [target(-3.4e38, -3.4e38, each(1e17, 1e300))]).layout().cells
+  expect_each_near(found.map(cell => cell.area()), [1000.0, 2000.0, 3000.0, 0.0])
+}
+
+test "a stray doesn't cost a distant site or a tiny share its cell" {
+  stray = each(1e15, 1e19, -3.4e38)
+  targets = crops() + [each(target(1e9, 1e9, 4.0), target(99.0, 1.0, 1e-13))]
+  found = fit(field(), targets + [target(stray, stray, 5.0)]).layout().cells
+  expect_proportions(
+    field(),
+    found.map(cell => cell.area()),
+    targets.map(each => each.share) + [0.0],
+  )
+}
+
+// Its weight can only put its border through the origin, or far outside the boundary.
+test "a stray whose cell can't be tuned is left empty, unless centering brings it in" {
+  boundary = Boundary(field().corners.map(corner => corner - point(50.0, 5.0)))
+  targets = [target(10.0, 10.0, 1.0), target(20.0, 30.0, 2.0), target((-1.0).ldexp(127), 0.0, 9.0)]
+  found = fit(boundary, targets).layout().cells
+  expect_each_near(found.map(cell => cell.area()), [2000.0, 4000.0, 0.0])
+  expect fit(boundary, targets, FitOptions { centering_rounds: 3 }) is :fitted(_)
+}
+
+test "sites that are all far away keep their cells" {
+  targets =
+    crops().map(crop => Target { ..crop, position: crop.position * 1e13 - point(5e14, 4e14) })
+  :stalled(layout) = fit(field(), targets) else panic("wrong case")
+  expect_each_near(layout.cells.map(cell => cell.area()), [1000.0, 2000.0, 3000.0], 0.01)
+}
