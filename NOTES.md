@@ -34,6 +34,7 @@ Should a distant site keep a cell that only just misses? The ticket leaves a sit
 - A share of 0 gets an empty cell, and a weight low enough to keep it empty. That site may be on top of another.
 - A share that's too small to draw, or a site that's too far away, is treated in the same way, but keeps its target area and its given position.
 - A distant site is only left out if a share of at least 1e-9 misses. Those within a tenth of the farthest's distance go with it, unless that's all of the sites.
+- A tuning also counts as stalled after 100 steps in which floats were too coarse to change some weight.
 - A site that's over 1e18 times the boundary's length away is left out before centering, and its share doesn't make the others too small to draw. But if rounding happens to give such a site a cell, centering brings it in.
 - A share above 0 never has a target area of 0. One that would round to 0 is given as 2.2e-308, which no cell can meet with a tolerance under 1.
 - A site whose cell is empty doesn't move when sites are centered.

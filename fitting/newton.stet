@@ -5,6 +5,7 @@ import math
 import ../boundary { Boundary }
 import ../diagram { Diagram }
 import ../geometry/exact { Point, Seed }
+import ../geometry/ordering
 import ../geometry/polygons
 import ../pairs { Contact }
 import ./laplacian { Link }
@@ -13,6 +14,13 @@ import ./laplacian { Link }
 const max_halvings = 53
 
 type Halvings = Int where 0 <= it <= max_halvings
+
+// If floats are too coarse for one weight, as a distant site's is, short strides can go on helping
+// the others a little for ever. Tuning has stalled once it has taken this many such steps.
+const max_coarse_steps = 100
+
+// A step that was taken. It's coarse if rounding lost all of the change to some weight.
+type Step { halvings: Halvings, is_coarse: Bool }
 
 // The part of the area that's shared evenly while the cells find their places.
 const padding = 0.3
@@ -112,19 +120,21 @@ fn approach(edit trial: Trial, goal: Goal, max_steps: Size) -> Size {
   require goal.targets.size == trial.seeds.size
   claim result <= max_steps and are_unmoved(trial.seeds, old trial.seeds)
 
-  var halvings: Halvings = 0
+  var halvings: Halvings = 0, coarse_steps = 0
   for steps in 0..max_steps {
-    if trial.meets(goal) { return steps }
+    if trial.meets(goal) or coarse_steps == max_coarse_steps { return steps }
 
     // A stride that was just needed is a good guess at the next one.
-    halvings = step(edit trial, goal, max(halvings - 1, 0)) else return steps
+    taken = step(edit trial, goal, max(halvings - 1, 0)) else return steps
+    halvings = taken.halvings
+    if taken.is_coarse { coarse_steps += 1 }
   }
 
   max_steps
 }
 
-// Moves the weights by the longest stride that helps, and returns how often Newton's was halved.
-fn step(edit trial: Trial, goal: Goal, fewest: Halvings) -> Halvings? {
+// Moves the weights by the longest stride that helps, which is Newton's halved some times.
+fn step(edit trial: Trial, goal: Goal, fewest: Halvings) -> Step? {
   require goal.targets.size == trial.seeds.size
   claim are_unmoved(trial.seeds, old trial.seeds)
 
@@ -143,8 +153,9 @@ fn step(edit trial: Trial, goal: Goal, fewest: Halvings) -> Halvings? {
     if seeds == base or seeds.any(seed => not seed.weight.is_finite()) { return none }
     next = Trial(goal.boundary, seeds)
     if keeps_cells(trial, next, goal) and next.misfit(goal) < (1.0 - stride / 2.0) * misfit {
+      is_coarse = ordering.indexes(changes.size).any(i => changes[i] != 0.0 and seeds[i] == base[i])
       trial = next
-      return halvings
+      return Step { halvings, is_coarse }
     }
   }
 

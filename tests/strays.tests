@@ -39,6 +39,10 @@ test "sites at any distance leave those with cells in proportion" (shape: Shape,
   check_distant_sites(shape, seed)
 }
 
+test "a distant site doesn't use up the steps that the others need" {
+  check_distant_sites(:triangle, 417)
+}
+
 // Each distant site may be fitted or left empty, and the verdict has to say which.
 fn check_distant_sites(shape: Shape, seed: u32) {
   var rng = random.new(seed)
