@@ -37,7 +37,7 @@ Should a distant site keep a cell that only just misses? The ticket leaves a sit
 - A tuning also counts as stalled after 100 steps in which floats were too coarse to change some weight.
 - A site that's over 1e18 times the boundary's length away is left out before centering, and its share doesn't make the others too small to draw. But if rounding happens to give such a site a cell, centering brings it in.
 - A share above 0 never has a target area of 0. One that would round to 0 is given as 2.2e-308, which no cell can meet with a tolerance under 1.
-- A site whose cell is empty doesn't move when sites are centered.
+- A site whose cell is empty doesn't move when sites are centered. In a fit, one that would land exactly on it goes a little way aside.
 - Centering runs for exactly the number of rounds asked for. The weights are tuned after the last move, so sites end near their centers and not exactly on them.
 - Passing a fit's sites to `divide`, with the same least border, gives exactly the fit's cells. Only the differences between weights mean anything.
 - A tolerance that's negative or isn't finite is the caller's mistake, and panics. `Tolerance.of(x)` tests one first.

@@ -1,6 +1,6 @@
 // Moves sites to the centers of their cells, while the cells keep their target areas.
 
-import ../geometry/exact { Seed }
+import ../geometry/exact { Point, Seed }
 import ../geometry/polygons
 import ./newton { Goal, Trial }
 import ./start
@@ -15,13 +15,26 @@ pub fn round(edit trial: Trial, goal: Goal, max_steps: Size) -> Size {
   claim result <= max_steps and trial.seeds.size == old trial.seeds.size
 
   steps = newton.tune(edit trial, Goal { ..goal, tolerance: rough_tolerance }, max_steps)
+  is_staying =
+    trial.diagram.polygons.map(corners => polygons.is_sliver(corners, goal.boundary.resolution))
+  var taken = Set<(u64, u64)>()
+  for i, seed in trial.seeds {
+    if is_staying[i] { _ = taken.add(bits_of(seed.position)) }
+  }
+
   moved = List.filled_by(trial.seeds.size, i => {
     seed = trial.seeds[i]
     corners = trial.diagram.polygons[i]
-    if polygons.is_sliver(corners, goal.boundary.resolution) { return seed }
-    Seed { ..seed, position: polygons.center(corners) else seed.position }
+    if is_staying[i] { return seed }
+    center = polygons.center(corners) else return seed
+
+    // Distant sites can win the whole boundary in turn, and two at one point couldn't be tuned.
+    aside = center.mix(corners[0], 1.0 / (F64(i) + 2.0))
+    Seed { ..seed, position: if taken.has(bits_of(center)) { aside } else { center } }
   })
 
   trial = start.warm(goal, moved)
   steps
 }
+
+fn bits_of(point: Point) -> (u64, u64) { (point.x.bits(), point.y.bits()) }

@@ -43,6 +43,9 @@ test "a distant site doesn't use up the steps that the others need" {
   check_distant_sites(:triangle, 417)
 }
 
+// Rounding gives each of them all of the boundary in turn.
+test "two distant sites aren't centered onto one point" { check_distant_sites(:square, 2615) }
+
 // Each distant site may be fitted or left empty, and the verdict has to say which.
 fn check_distant_sites(shape: Shape, seed: u32) {
   var rng = random.new(seed)
