@@ -1,8 +1,9 @@
 // A tolerance that's tighter than the default mustn't give a worse layout than the default does.
 
-import ../cells { Boundary, FitOptions, Node, Target, TreeOptions, fit, fit_tree }
-import ./rules { expect_each_near, expect_fitted, point }
-import ./tree_rules { expect_treemap }
+import random { Rng }
+import ../cells { Boundary, FitOptions, Node, Target, Tolerance, TreeOptions, fit, fit_tree }
+import ./rules { Shape, expect_each_near, expect_fitted, point, scattered }
+import ./tree_rules { expect_treemap, random_tree }
 
 fn field() -> Boundary { Boundary.rectangle(100.0, 60.0) }
 
@@ -32,6 +33,46 @@ test "a tolerance of 0 leaves a tiny leaf as close as the default does" {
   outcome = fit_tree(field(), nodes, options)
   expect_treemap(field(), nodes, options, outcome)
   :stalled(layout) = outcome else panic("wrong case")
+  expect_each_near(
+    layout.regions.map(region => region.area()),
+    layout.regions.map(region => region.target_area),
+  )
+}
+
+fn tight_tolerance(edit rng: Rng) -> Tolerance { [0.0, 0.0, 1e-13, 1e-9, 9e-7][rng.below(5)] }
+
+test "no tighter tolerance loses a fit what the default gives it" (shape: Shape, seed: u32) {
+  var rng = random.new(seed)
+  var targets = scattered(edit rng)
+  for edit target in targets[1..] {
+    if rng.chance(0.2) { target.share = 1e-12.pow(0.5 + rng.float() / 2.0) }
+  }
+
+  usual = FitOptions { centering_rounds: rng.below(3) }
+  if fit(shape.boundary(), targets, usual) is not :fitted(_) { return }
+
+  tolerance = tight_tolerance(edit rng)
+  outcome = fit(shape.boundary(), targets, FitOptions { ..usual, tolerance })
+  layout = outcome.layout()
+  areas = layout.cells.map(cell => cell.area())
+  if outcome is :fitted(_) { expect_each_near(areas, layout.target_areas, tolerance) }
+  if outcome is :stalled(_) { expect_each_near(areas, layout.target_areas) }
+}
+
+test "no tighter tolerance loses a tree what the default gives it" (shape: Shape, seed: u32) {
+  check_tight_tree(shape, seed)
+}
+
+fn check_tight_tree(shape: Shape, seed: u32) {
+  var rng = random.new(seed)
+  nodes = random_tree(edit rng, 1e15)
+  usual = TreeOptions { centering_rounds: [0, 2, 20][rng.below(3)] }
+  if fit_tree(shape.boundary(), nodes, usual) is not :fitted(_) { return }
+
+  options = TreeOptions { ..usual, tolerance: tight_tolerance(edit rng) }
+  outcome = fit_tree(shape.boundary(), nodes, options)
+  expect_treemap(shape.boundary(), nodes, options, outcome)
+  :stalled(layout) = outcome else return
   expect_each_near(
     layout.regions.map(region => region.area()),
     layout.regions.map(region => region.target_area),
