@@ -138,9 +138,11 @@ pub data Target { label: Text, position: Point, share: F64 }
 
 pub type Tolerance = F64 where 0.0 <= it < F64.infinity()
 
+const default_tolerance: Tolerance = 1e-6
+
 pub data FitOptions {
   // How far an area may be from its target, as a fraction of that target.
-  tolerance: Tolerance = 1e-6,
+  tolerance: Tolerance = default_tolerance,
   // How many times the weights may be adjusted, for each position of the sites.
   max_steps: Size = 1000,
   // How many times each site is moved to its cell's center, which makes the cells rounder.
@@ -233,8 +235,9 @@ pub fn fit(boundary: Boundary, targets: [Target], options: FitOptions = FitOptio
     are_cells_of_their_sites(boundary, result.layout().cells, options.least_border)
   }
 
-  var tuning =
-    Tuning(boundary, options.tolerance, sharers(targets), will_center: options.centering_rounds > 0)
+  // A tighter tolerance than the default is only tried for at the end, by `closest_cells`.
+  usual = max(options.tolerance, default_tolerance)
+  var tuning = Tuning(boundary, usual, sharers(targets), will_center: options.centering_rounds > 0)
   var steps: Size = 0
   for round in 0..options.centering_rounds {
     invariant 0 <= steps <= round * options.max_steps
@@ -252,7 +255,7 @@ pub fn fit(boundary: Boundary, targets: [Target], options: FitOptions = FitOptio
   prove every i, target in targets { target.share > 0.0 or identical(target_areas[i], 0.0) }
 
   var last_steps = tuning.settle(options.max_steps)
-  cells = tuned_cells(boundary, targets, options, tuning, edit last_steps)
+  cells = closest_cells(boundary, targets, options, tuning, edit last_steps)
   area_errors = List.filled_by(cells.size, i => cells[i].area() - target_areas[i])
   layout = Layout { cells, target_areas, area_errors, steps: total_steps(steps, last_steps) }
 
@@ -264,6 +267,30 @@ pub fn fit(boundary: Boundary, targets: [Target], options: FitOptions = FitOptio
 
   if layout.is_within(options.tolerance) { return :fitted(layout) }
   if last_steps < options.max_steps { :stalled(layout) } else { :out_of_steps(layout) }
+}
+
+// Goes on from the tuning's tolerance to the caller's, if that's tighter. Chasing the large cells'
+// rounding can put a tiny one off, so the result is only used if it still meets the tuning's.
+// allow(slow-guard): It's one pass, and importers would prove a `proved require` again.
+fn closest_cells(
+  boundary: Boundary,
+  targets: [Target],
+  options: FitOptions,
+  take tuning: Tuning,
+  edit steps: Size,
+) -> List<Cell> {
+  require steps <= options.max_steps
+  require every member in tuning.members { member.index < targets.size }
+  claim are_cells_of_their_sites(boundary, result, options.least_border)
+
+  if options.tolerance < tuning.goal.tolerance {
+    var tighter = copy tuning
+    steps += tighter.aim_for(options.tolerance, options.max_steps - steps)
+    cells = tuned_cells(boundary, targets, options, tighter, edit steps)
+    if meets_goal(cells, tuning) { return cells }
+  }
+
+  tuned_cells(boundary, targets, options, tuning, edit steps)
 }
 
 // Returns a cell for each target, and adds any steps that it takes to those already taken.

@@ -8,7 +8,7 @@ pub type Node = outlines.Node
 
 // These are the options of `fit`, with more centering. The steps and rounds are for each group.
 pub data TreeOptions {
-  tolerance: Tolerance = 1e-6,
+  tolerance: Tolerance = default_tolerance,
   max_steps: Size = 1000,
   centering_rounds: Size = 20,
   least_border: LeastBorder = 0.0,
