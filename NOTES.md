@@ -20,6 +20,7 @@ Should a distant site keep a cell that only just misses? The ticket leaves a sit
 
 ## Other rules that a user would notice
 - The tolerance is a fraction of each cell's own target, so a small cell is as accurate as a large one.
+- A fit with a tighter tolerance than the default first tunes to the default, and only judges there which sites to leave out. If going on from there leaves an area outside the default, it returns the default's cells. All of those steps count.
 - A tolerance of 1 or more admits an empty cell, so a fit may then succeed while a site or a node with a share has none.
 - Cells that meet at a point aren't neighbors. Neighbors share a border of some length.
 - Neighbors are always mutual, so a pair stays when its border is at least the least border's fraction of either cell's perimeter. A perimeter includes any sides on the boundary. A cell may be left with no neighbors.
@@ -49,6 +50,7 @@ In a tree:
 - Siblings are the power cells of their parent's cell, or of the boundary, and an only child gets all of it. A group that misses its area is still divided.
 - The options apply within each group, and centering defaults to 20 rounds. Depth alone doesn't make an ordinary tree miss.
 - A tree that misses is out of steps if any group ran out, and otherwise stalled. Each group aims closer than the tolerance, and runs out if its last tuning uses all of its steps short of that aim.
+- If a tree has a tighter tolerance than the default, and misses even the default without running out, it's laid out again with the default. That layout is used if it meets the default. The steps of both count.
 - A node lists the siblings that it borders, and a leaf also lists all the leaves that it borders. Short borders are judged at the whole boundary's resolution.
 - The least border applies to both lists, by the perimeters of the two nodes' own cells. Two leaves may stay neighbors though their groups don't.
 - A leaf with share 0 is empty, as is a group with no share above 0 inside it, and everything inside an empty cell. Empty nodes have no neighbors.

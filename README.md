@@ -100,6 +100,8 @@ At the default tolerance, floats are too coarse for these, so they can stall a f
 | `centering_rounds` | 0 | How often the sites move to their cells' centers, which makes the cells rounder |
 | `least_border` | 0 | Leaves out [neighbors that barely touch](#neighbors-that-barely-touch) |
 
+A tolerance of 0 means as close as possible. If a fit or a tree succeeds by default, a tighter tolerance leaves every area within the default too, unless it runs out of steps. The verdict goes by the tolerance that you gave.
+
 Bad input fails with a `BoundaryError` or a `SiteError`. That's an outline that isn't convex or has no area, a number that isn't finite, a coordinate beyond 1e100, no sites, a negative share, no share above 0, or two sites with shares at one position.
 
 "Up to rounding" means that any gap or overlap is no thicker than a few times `boundary.resolution`, which is 1e-14 of the boundary's largest coordinate.
@@ -184,6 +186,7 @@ The geometry is tested against the definition, on scattered sites, lattices full
 - Fits do succeed, even with a tiny share, distant sites, a tight cluster, or a tolerance that a step only just misses. No claim says when a fit may be `:stalled`.
 - A share that's too small to draw gets an empty cell, and doesn't put the others off, in a fit or a tree.
 - A site that's too far away gets an empty cell, and the others are in proportion.
+- A tighter tolerance doesn't lose a fit or a tree what the default gives it.
 - A share of 0 gets an empty cell, and centering brings sites near their cells' centers.
 - An error names the right site or corner.
 - Convex outlines are accepted, and dented or crossed ones are refused. That's tried on generated outlines, and on every path of up to five different corners on a 3 by 3 grid.
@@ -193,4 +196,4 @@ The geometry is tested against the definition, on scattered sites, lattices full
 - No input fails the checks for a broken triangulation or an overflow.
 
 ## How it works
-diagram.stet clips each cell against its rivals in a regular triangulation, which geometry/ builds with exact tests. slivers.stet chooses the cells that are too thin to keep. fitting/ tunes the weights by a damped Newton method, from a start that spreads the cells over the boundary by the order of their sites. tree.stet calls `fit` for each group, from the top down. trees/ lists the nodes, chooses their starting positions, and finds the leaves on the two sides of each border between siblings.
+diagram.stet clips each cell against its rivals in a regular triangulation, which geometry/ builds with exact tests. slivers.stet chooses the cells that are too thin to keep. fitting/ tunes the weights by a damped Newton method, from a start that spreads the cells over the boundary by the order of their sites, and leaves out the sites that would hold the others back. tree.stet calls `fit` for each group, from the top down. trees/ lists the nodes, chooses their starting positions, and finds the leaves on the two sides of each border between siblings.

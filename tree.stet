@@ -117,7 +117,7 @@ pub fn fit_tree(boundary: Boundary, nodes: [Node], options: TreeOptions = TreeOp
   outline = Outline(nodes)
   shares = leaf_shares(outline)
   target_areas = node_targets(boundary, outline, shares)
-  nesting = nest(boundary, outline, drawn_shares(shares), options)
+  nesting = closest_nesting(boundary, outline, drawn_shares(shares), options)
   regions = regions_of(outline, nesting, target_areas, options.least_border, boundary.resolution)
   is_within = regions.all(each => each.area_error.abs() <= options.tolerance * each.target_area)
   layout = TreeLayout { regions, steps: nesting.steps }
@@ -263,14 +263,53 @@ fn group_shares(outline: Outline, shares: [F64]) -> List<F64> {
   outline.sum_up(shares.map(share => share.ldexp(-exponent)))
 }
 
-// Divides the boundary among the top-level nodes, and then each group's cell among its children.
-// The result has a polygon for each node, and the seams of all the groups.
-fn nest(boundary: Boundary, outline: Outline, own_shares: [F64], options: TreeOptions) -> Division {
+// A tighter tolerance gives each group a slightly different cell, in which a tiny leaf may do
+// worse. So a tree that then misses the default tolerance is laid out again with that.
+fn closest_nesting(
+  boundary: Boundary,
+  outline: Outline,
+  own_shares: [F64],
+  options: TreeOptions,
+) -> Division {
   require own_shares.size == outline.entries.size > 0
   claim is_nesting_of(outline, result)
 
   shares = group_shares(outline, own_shares)
   target_areas = node_targets(boundary, outline, own_shares)
+  first = nest(boundary, outline, shares, target_areas, options)
+  if options.tolerance >= default_tolerance or first.has_run_out { return first }
+  if meets_default(first, target_areas) { return first }
+
+  usual = TreeOptions { ..options, tolerance: default_tolerance }
+  second = nest(boundary, outline, shares, target_areas, usual)
+  steps = total_steps(first.steps, second.steps)
+  kept = if meets_default(second, target_areas) { second } else { first }
+  Division { ..kept, steps }
+}
+
+fn meets_default(nesting: Division, target_areas: [F64]) -> Bool {
+  require nesting.polygons.size == target_areas.size
+
+  for i, wanted in target_areas {
+    error = polygons.area(nesting.polygons[i]) - wanted
+    if not (error.abs() <= default_tolerance * wanted) { return false }
+  }
+
+  true
+}
+
+// Divides the boundary among the top-level nodes, and then each group's cell among its children.
+// The result has a polygon for each node, and the seams of all the groups.
+fn nest(
+  boundary: Boundary,
+  outline: Outline,
+  shares: [F64],
+  target_areas: [F64],
+  options: TreeOptions,
+) -> Division {
+  require shares.size == target_areas.size == outline.entries.size
+  claim is_nesting_of(outline, result)
+
   heights = outline.heights()
   var all = Division { polygons: List.filled(shares.size, List<Point>()) }
   for turn in 0..shares.size + 1 {

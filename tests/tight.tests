@@ -39,6 +39,16 @@ test "a tolerance of 0 leaves a tiny leaf as close as the default does" {
   )
 }
 
+test "a tight tolerance is still met by the others, when a share or a site is left out" {
+  odd = each(
+    Target { label: "dust", position: point(50.0, 20.0), share: 1e-20 },
+    Target { label: "stray", position: point(1e30, 0.0), share: 1.0 },
+  )
+
+  found = fit(field(), crops()[..3] + [odd], FitOptions { tolerance: 1e-13 }).layout().cells
+  expect_each_near(found.map(cell => cell.area()), [1000.0, 2000.0, 3000.0, 0.0], 1e-13)
+}
+
 fn tight_tolerance(edit rng: Rng) -> Tolerance { [0.0, 0.0, 1e-13, 1e-9, 9e-7][rng.below(5)] }
 
 test "no tighter tolerance loses a fit what the default gives it" (shape: Shape, seed: u32) {
@@ -61,6 +71,10 @@ test "no tighter tolerance loses a fit what the default gives it" (shape: Shape,
 
 test "no tighter tolerance loses a tree what the default gives it" (shape: Shape, seed: u32) {
   check_tight_tree(shape, seed)
+}
+
+test "a tree is laid out again if its groups' tighter cells put a tiny leaf off" {
+  check_tight_tree(:strip, 699)
 }
 
 fn check_tight_tree(shape: Shape, seed: u32) {
