@@ -52,6 +52,14 @@ test "a tight tolerance is still met by the others, when a share or a site is le
 fn tight_tolerance(edit rng: Rng) -> Tolerance { [0.0, 0.0, 1e-13, 1e-9, 9e-7][rng.below(5)] }
 
 test "no tighter tolerance loses a fit what the default gives it" (shape: Shape, seed: u32) {
+  check_tight_fit(shape, seed)
+}
+
+test "a fit falls back on the default's cells if going on puts a tiny one off" {
+  check_tight_fit(:strip, 316)
+}
+
+fn check_tight_fit(shape: Shape, seed: u32) {
   var rng = random.new(seed)
   var targets = scattered(edit rng)
   for edit target in targets[1..] {
