@@ -34,7 +34,7 @@ Should a distant site keep a cell that only just misses? The ticket leaves a sit
 - A boundary drops repeated corners, corners along a side, and dents within the resolution. It's refused if it's no wider than the resolution, or if its area is under 1e-200.
 - A share of 0 gets an empty cell, and a weight low enough to keep it empty. That site may be on top of another.
 - A share that's too small to draw, or a site that's too far away, is treated in the same way, but keeps its target area and its given position.
-- A distant site is only left out if a share of at least 1e-9 misses. Those within a tenth of the farthest's distance go with it, unless that's all of the sites.
+- A distant site is only left out if a share of at least 1e-9 misses. Those that are over a tenth as far away as the farthest go together, unless that's all of the sites.
 - A tuning also counts as stalled after 100 steps in which floats were too coarse to change some weight.
 - A site that's over 1e18 times the boundary's length away is left out before centering, and its share doesn't make the others too small to draw. But if rounding happens to give such a site a cell, centering brings it in.
 - A share above 0 never has a target area of 0. One that would round to 0 is given as 2.2e-308, which no cell can meet with a tolerance under 1.

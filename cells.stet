@@ -167,7 +167,7 @@ pub type Fit =
   | fitted(Layout)
   // More steps may help.
   | out_of_steps(Layout)
-  // No step helps, as when floats are too coarse to get any closer.
+  // No step helps, as when floats are too coarse to get any closer, or to give some site a cell.
   | stalled(Layout)
 
 // Returns the layout, however close it came.
@@ -235,7 +235,7 @@ pub fn fit(boundary: Boundary, targets: [Target], options: FitOptions = FitOptio
     are_cells_of_their_sites(boundary, result.layout().cells, options.least_border)
   }
 
-  // A tighter tolerance than the default is only tried for at the end, by `closest_cells`.
+  // A tighter tolerance than the default is only tried for at the end, by `closest_drawing`.
   usual = max(options.tolerance, default_tolerance)
   var tuning = Tuning(boundary, usual, sharers(targets), will_center: options.centering_rounds > 0)
   var steps: Size = 0
@@ -255,8 +255,8 @@ pub fn fit(boundary: Boundary, targets: [Target], options: FitOptions = FitOptio
   prove every i, target in targets { target.share > 0.0 or identical(target_areas[i], 0.0) }
 
   var last_steps = tuning.settle(options.max_steps)
-  cells = closest_cells(boundary, targets, options, tuning, edit last_steps)
-  area_errors = List.filled_by(cells.size, i => cells[i].area() - target_areas[i])
+  Drawing { cells, areas } = closest_drawing(boundary, targets, options, tuning, edit last_steps)
+  area_errors = List.filled_by(cells.size, i => areas[i] - target_areas[i])
   layout = Layout { cells, target_areas, area_errors, steps: total_steps(steps, last_steps) }
 
   prove every cell in layout.cells {
@@ -272,53 +272,65 @@ pub fn fit(boundary: Boundary, targets: [Target], options: FitOptions = FitOptio
 // Goes on from the tuning's tolerance to the caller's, if that's tighter. Chasing the large cells'
 // rounding can put a tiny one off, so the result is only used if it still meets the tuning's.
 // allow(slow-guard): It's one pass, and importers would prove a `proved require` again.
-fn closest_cells(
+fn closest_drawing(
   boundary: Boundary,
   targets: [Target],
   options: FitOptions,
   take tuning: Tuning,
   edit steps: Size,
-) -> List<Cell> {
+) -> Drawing {
   require steps <= options.max_steps
   require every member in tuning.members { member.index < targets.size }
-  claim are_cells_of_their_sites(boundary, result, options.least_border)
+  claim are_cells_of_their_sites(boundary, result.cells, options.least_border)
 
   if options.tolerance < tuning.goal.tolerance {
     var tighter = copy tuning
     steps += tighter.aim_for(options.tolerance, options.max_steps - steps)
-    cells = tuned_cells(boundary, targets, options, tighter, edit steps)
-    if meets_goal(cells, tuning) { return cells }
+    drawing = tuned_drawing(boundary, targets, options, tighter, edit steps)
+    if drawing.meets(tuning) { return drawing }
   }
 
-  tuned_cells(boundary, targets, options, tuning, edit steps)
+  tuned_drawing(boundary, targets, options, tuning, edit steps)
 }
 
 // Returns a cell for each target, and adds any steps that it takes to those already taken.
-fn tuned_cells(
+// allow(slow-guard): It's one pass, and importers would prove a `proved require` again.
+fn tuned_drawing(
   boundary: Boundary,
   targets: [Target],
   options: FitOptions,
   take tuning: Tuning,
   edit steps: Size,
-) -> List<Cell> {
+) -> Drawing {
   require steps <= options.max_steps
   require every member in tuning.members { member.index < targets.size }
-  claim are_cells_of_their_sites(boundary, result, options.least_border)
+  claim are_cells_of_their_sites(boundary, result.cells, options.least_border)
 
-  cells = cells_around(boundary, tuned_sites(boundary, targets, tuning), options.least_border)
-  if not tuning.trial.meets(tuning.goal) or meets_goal(cells, tuning) { return cells }
+  drawing = Drawing(boundary, tuned_sites(boundary, targets, tuning), options.least_border)
+  if not tuning.trial.meets(tuning.goal) or drawing.meets(tuning) { return drawing }
 
   // The tuning measures its own cells, which rounding may have put just inside the tolerance.
   steps += tuning.aim_for(tuning.goal.tolerance / 2.0, options.max_steps - steps)
-  cells_around(boundary, tuned_sites(boundary, targets, tuning), options.least_border)
+  Drawing(boundary, tuned_sites(boundary, targets, tuning), options.least_border)
 }
 
-fn meets_goal(cells: [Cell], tuning: Tuning) -> Bool {
-  require every member in tuning.members { member.index < cells.size }
+// An exact area is slow to measure, so each cell's is kept.
+type Drawing { cells: List<Cell>, areas: List<F64> }
+  claim @areas.size == @cells.size and every i, cell in @cells { identical(@areas[i], cell.area()) }
+
+fn Drawing.new(boundary: Boundary, sites: [Site], least_border: LeastBorder) -> Drawing {
+  cells = cells_around(boundary, sites, least_border)
+  areas = cells.map(cell => cell.area())
+  Drawing { cells, areas }
+}
+
+// Whether the cells of the tuning's members meet its goal.
+fn Drawing.meets(self, tuning: Tuning) -> Bool {
+  require every member in tuning.members { member.index < @cells.size }
 
   for at, member in tuning.members {
     wanted = tuning.goal.targets[at] * tuning.goal.boundary.area
-    error = cells[member.index].area() - wanted
+    error = @areas[member.index] - wanted
     if not (error.abs() <= tuning.goal.tolerance * wanted) { return false }
   }
 

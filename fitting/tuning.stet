@@ -130,9 +130,8 @@ fn Tuning.keep(edit self, is_kept: [Bool]) -> Bool {
   true
 }
 
-// Marks all but the hopeless sites, so that the rest are tuned while they're centered. They all
-// stay for now if the fit might succeed with them, because rounding has happened to give one a
-// cell.
+// Marks all but the hopeless sites, so that the rest are tuned while they're centered. If rounding
+// happens to give one a cell, the fit may still succeed, so they all stay for now.
 fn Tuning.within_reach(self, will_center: Bool) -> List<Bool> {
   (low, high) = polygons.bounds(@goal.boundary.corners)
   limit = hopeless_distance * (high - low).length()
