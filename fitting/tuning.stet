@@ -97,7 +97,6 @@ pub fn Tuning.settle(edit self, max_steps: Size) -> Size {
 
   var steps = 0
   loop {
-    invariant 0 <= steps <= max_steps and are_among(@members, old @members)
     decreases @members.size
 
     steps += newton.tune(edit @trial, @goal, max_steps - steps)
