@@ -19,7 +19,13 @@ fn awkward_point(edit rng: Rng) -> Point {
   point(awkward_number(edit rng), awkward_number(edit rng))
 }
 
-test "awkward sites obey the rules" (shape: Shape, seed: u32) {
+test "awkward sites obey the rules" (shape: Shape, seed: u32) { check_awkward_sites(shape, seed) }
+
+test "cells that a very sharp wedge keeps apart aren't neighbors" {
+  check_awkward_sites(:triangle, 948033071)
+}
+
+fn check_awkward_sites(shape: Shape, seed: u32) {
   var rng = random.new(seed)
   sites = List.filled_by(1 + rng.below(25), i => {
     weight = if rng.chance(0.7) { 0.0 } else { awkward_number(edit rng) }

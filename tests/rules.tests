@@ -126,7 +126,7 @@ fn expect_neighbors(found: [Cell], slack: F64) {
         expect shared.any(a => shared.any(b => (a - b).length() > slack / 10.0))
       } else if not parted.has(j) and diameter(shared) >= 10.0 * slack {
         // The only other cells that seem to touch are those on each side of a wedge, near its tip.
-        expect diameter(shared) < 1e4 * slack and cell.neighbors.any(k => {
+        expect cell.neighbors.any(k => {
           other.neighbors.has(k)
             and shared.all(at => distance_to_outline(at, found[k].corners) <= slack)
         })
