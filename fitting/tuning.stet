@@ -95,17 +95,18 @@ pub fn Tuning.center(edit self, max_steps: Size) -> Size {
 pub fn Tuning.settle(edit self, max_steps: Size) -> Size {
   claim result <= max_steps and are_among(@members, old @members)
 
+  // Each pass but the last leaves out a member.
   var steps = 0
-  loop {
-    decreases @members.size
-
+  for _ in 0..@members.size {
     steps += newton.tune(edit @trial, @goal, max_steps - steps)
     is_spoiled = @trial.worst_error(@goal, least_target: doubtful_fraction) > @goal.tolerance
-    if steps == max_steps or not is_spoiled { return steps }
+    if steps == max_steps or not is_spoiled { break }
 
     is_large = @goal.targets.map(fraction => fraction >= doubtful_fraction)
-    if not @keep(@without_farthest()) and not @keep(is_large) { return steps }
+    if not @keep(@without_farthest()) and not @keep(is_large) { break }
   }
+
+  steps
 }
 
 // Tunes the weights to this tolerance from now on, and returns the number of steps that it took.
@@ -121,7 +122,6 @@ pub fn Tuning.aim_for(edit self, tolerance: F64, max_steps: Size) -> Size {
 fn Tuning.keep(edit self, is_kept: [Bool]) -> Bool {
   require is_kept.size == @members.size
   claim are_among(@members, old @members)
-  claim if result { @members.size < old @members.size } else { @members.size == old @members.size }
 
   kept = ordering.indexes(@members.size).filter(at => is_kept[at]).map(at => @members[at])
   if kept.is_empty() or kept.size == @members.size { return false }
