@@ -87,7 +87,7 @@ A `Cell` has its `site`, its `corners` (counterclockwise if y points up, and non
 
 **A share under 1e-16 of the total is too small to draw.** Its cell is empty, which is a miss, and the others get the cells that they would if it were 0. Floats can't always draw one under 1e-9 either, so if a fit stalls with a larger share off its target, those are left empty too.
 
-**A site is too far away if a fit stalls with it, and it's more than a million times the square root of the boundary's area from the boundary's box.** Its cell is empty, and the others divide the boundary in proportion to their shares. The target areas don't change, so the fit is `:stalled`. Such sites go a few at a time, farthest first, and the nearest never goes. A site that can be fitted is, so without centering the limit is usually about 1e9 times the boundary's width, and with it about 1e16.
+**A site is too far away if a fit stalls with it, and it's more than a million times the square root of the boundary's area from the boundary's box.** Its cell is empty, and the others divide the boundary in proportion to their shares. The target areas don't change, so the fit is `:stalled`. Such sites go a few at a time, farthest first, and the nearest never goes. Without centering, a fit usually stalls from about 1e9 times the boundary's width away, and with it from about 1e16.
 
 At the default tolerance, floats are too coarse for these, so they can stall a fit. The lengths are rough, and are for a boundary that's 1 across and near the origin.
 - A cell that has to be thinner than 1e-10, as when sites on one line have very uneven shares. A looser tolerance helps.
