@@ -2,11 +2,11 @@
 
 import math { tau }
 import random { Rng }
-import ../cells { Boundary, Point, Site, Target, FitOptions, divide, fit }
-import ./rules {
-  diameter, expect_fitted, expect_power_diagram, point, promised_resolution, ring, scattered,
-  shoelace_area,
-}
+import ../cells { Boundary, FitOptions, Point, Site, Target, divide, fit }
+import ./helpers/cell_checks { expect_fitted, expect_power_diagram }
+import ./helpers/generators { scattered }
+import ./helpers/inputs { point, ring }
+import ./helpers/plain_geometry { diameter, promised_resolution, shoelace_area }
 
 // Returns twice the area of the triangle, which is negative if it runs clockwise.
 fn twice_area(a: (Int, Int), b: (Int, Int), c: (Int, Int)) -> Int {

@@ -1,6 +1,8 @@
 import random
 import ../cells { Boundary, Cell, FitOptions, Site, Target, divide, fit, relax }
-import ./rules { Shape, expect_fitted, expect_power_diagram, point, scattered }
+import ./helpers/cell_checks { expect_fitted, expect_power_diagram }
+import ./helpers/generators { scattered }
+import ./helpers/inputs { Shape, point }
 
 // The farthest that a site is from its cell's center.
 fn worst_offset(found: [Cell]) -> F64 {

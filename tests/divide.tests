@@ -1,7 +1,8 @@
 import math { pi }
 import random
 import ../cells { Boundary, Site, divide }
-import ./rules { Shape, expect_power_diagram, point, ring }
+import ./helpers/cell_checks { expect_power_diagram }
+import ./helpers/inputs { Shape, point, ring }
 
 fn site(x: F64, y: F64, weight: F64 = 0.0) -> Site {
   Site { label: "{x},{y}", position: point(x, y), weight }

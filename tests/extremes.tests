@@ -2,7 +2,9 @@
 
 import random { Rng }
 import ../cells { Boundary, FitOptions, Point, Site, Target, divide, fit, relax }
-import ./rules { Shape, expect_power_diagram, point, shoelace_area }
+import ./helpers/cell_checks { expect_power_diagram }
+import ./helpers/inputs { Shape, point }
+import ./helpers/plain_geometry { shoelace_area }
 
 // Returns a number that's on, or very near, a small whole number, or else one of any size.
 fn awkward_number(edit rng: Rng) -> F64 {

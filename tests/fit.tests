@@ -1,6 +1,9 @@
 import random
 import ../cells { Boundary, FitOptions, SiteError, Target, divide, fit }
-import ./rules { Shape, expect_fitted, expect_power_diagram, point, ring, scattered, shoelace_area }
+import ./helpers/cell_checks { expect_fitted, expect_power_diagram }
+import ./helpers/generators { scattered }
+import ./helpers/inputs { Shape, point, ring }
+import ./helpers/plain_geometry { shoelace_area }
 
 fn target(x: F64, y: F64, share: F64 = 1.0) -> Target {
   Target { label: "{x},{y}", position: point(x, y), share }

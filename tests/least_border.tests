@@ -7,8 +7,9 @@ import ../cells {
   Boundary, Cell, Fit, FitOptions, Layout, LeastBorder, Node, Region, Site, Target, TreeFit,
   TreeLayout, TreeOptions, divide, fit, fit_tree, relax,
 }
-import ./rules { Shape, expect_long_borders, point, scattered }
-import ./tree_rules { even_tree, random_tree, staircase }
+import ./helpers/cell_checks { expect_long_borders }
+import ./helpers/generators { random_tree, scattered }
+import ./helpers/inputs { Shape, even_tree, point, staircase }
 
 fn site(x: F64, y: F64, weight: F64 = 0.0) -> Site {
   Site { label: "{x},{y}", position: point(x, y), weight }

@@ -2,7 +2,8 @@
 
 import random
 import ../cells { Boundary, Cell, Site, divide }
-import ./rules { expect_power_diagram, point }
+import ./helpers/cell_checks { expect_power_diagram }
+import ./helpers/inputs { point }
 
 fn site(x: F64, y: F64, weight: F64 = 0.0) -> Site {
   Site { label: "{x},{y}", position: point(x, y), weight }

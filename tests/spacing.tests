@@ -3,7 +3,8 @@
 import math { tau }
 import random { Rng }
 import ../cells { Boundary, FitOptions, Point, Target, fit }
-import ./rules { Shape, expect_fitted, point }
+import ./helpers/cell_checks { expect_fitted }
+import ./helpers/inputs { Shape, point }
 
 fn expect_met(boundary: Boundary, positions: [Point], options: FitOptions = FitOptions {}) {
   targets = List.filled_by(positions.size, i => {

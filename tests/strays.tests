@@ -3,9 +3,10 @@
 import math { tau }
 import random
 import ../cells { Boundary, FitOptions, Target, fit }
-import ./rules {
-  Shape, expect_each_near, expect_fitted, expect_power_diagram, expect_proportions, point,
+import ./helpers/cell_checks {
+  expect_each_near, expect_fitted, expect_power_diagram, expect_proportions,
 }
+import ./helpers/inputs { Shape, point }
 
 fn field() -> Boundary { Boundary.rectangle(100.0, 60.0) }
 

@@ -2,8 +2,10 @@
 
 import random { Rng }
 import ../cells { Boundary, FitOptions, Node, Target, Tolerance, TreeOptions, fit, fit_tree }
-import ./rules { Shape, expect_each_near, expect_fitted, point, scattered }
-import ./tree_rules { expect_treemap, random_tree }
+import ./helpers/cell_checks { expect_each_near, expect_fitted }
+import ./helpers/generators { random_tree, scattered }
+import ./helpers/inputs { Shape, point }
+import ./helpers/tree_checks { expect_treemap }
 
 fn field() -> Boundary { Boundary.rectangle(100.0, 60.0) }
 

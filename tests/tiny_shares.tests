@@ -2,8 +2,10 @@
 
 import random { Rng }
 import ../cells { Boundary, FitOptions, Node, Target, TreeOptions, fit, fit_tree }
-import ./rules { Shape, expect_each_near, expect_power_diagram, expect_proportions, point }
-import ./tree_rules { expect_treemap, random_tree }
+import ./helpers/cell_checks { expect_each_near, expect_power_diagram, expect_proportions }
+import ./helpers/generators { random_tree }
+import ./helpers/inputs { Shape, point }
+import ./helpers/tree_checks { expect_treemap }
 
 fn screen() -> Boundary { Boundary.rectangle(1200.0, 800.0) }
 

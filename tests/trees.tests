@@ -1,7 +1,9 @@
 import random
 import ../cells { Boundary, Node, Region, TreeError, TreeFit, TreeOptions, fit_tree }
-import ./rules { Shape, perimeter, point }
-import ./tree_rules { even_tree, expect_treemap, random_tree, staircase }
+import ./helpers/generators { random_tree }
+import ./helpers/inputs { Shape, even_tree, point, staircase }
+import ./helpers/plain_geometry { perimeter }
+import ./helpers/tree_checks { expect_treemap }
 
 fn field() -> Boundary { Boundary.rectangle(100.0, 60.0) }
 

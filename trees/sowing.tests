@@ -1,5 +1,5 @@
 import random
-import ../tests/rules { Shape }
+import ../tests/helpers/inputs { Shape }
 
 test "positions are inside the boundary, and apart" (shape: Shape, seed: u32) {
   var rng = random.new(seed)

@@ -1,41 +1,7 @@
 // Slow, plain checks of the rules for trees. They only use what a caller can see.
 
-import random { Rng }
-import ../cells { Boundary, Node, Point, Region, TreeFit, TreeOptions }
-import ./rules { diameter, distance_to_outline, holds, promised_resolution, shoelace_area }
-
-// Returns a tree in which leaves and groups are mixed. Some shares are 0, and the others are from 1
-// to the largest. Some groups are empty or have an only child.
-pub fn random_tree(edit rng: Rng, largest: F64) -> List<Node> {
-  random_nodes(edit rng, largest, 3) + [Node.leaf("last", 1.0)]
-}
-
-fn random_nodes(edit rng: Rng, largest: F64, levels: Int) -> List<Node> {
-  List.filled_by(rng.below(5), i => {
-    if levels > 0 and rng.chance(0.5) {
-      return Node.group("group {i}", random_nodes(edit rng, largest, levels - 1))
-    }
-
-    Node.leaf("leaf {i}", if rng.chance(0.1) { 0.0 } else { largest.pow(rng.float()) })
-  })
-}
-
-// Returns groups that all have the same number of children. The leaves are numbered from 0.
-pub fn even_tree(width: Size, levels: Int, share_of: fn(Int) -> F64) -> List<Node> {
-  var nodes = List.filled_by(width.pow(levels), k => Node.leaf("{k}", share_of(k)))
-  for _ in 1..levels {
-    nodes = nodes.chunks(width).map(chunk => Node.group("group", copy chunk))
-  }
-
-  nodes
-}
-
-// Returns a group that holds a leaf and another such group, and so on to the given depth.
-pub fn staircase(depth: Size) -> Node {
-  var node = Node.leaf("last", 1.0)
-  for _ in 0..depth { node = :group("group", [:leaf("step", 1.0), node]) }
-  node
-}
+import ../../cells { Boundary, Node, Point, Region, TreeFit, TreeOptions }
+import ./plain_geometry { diameter, distance_to_outline, holds, promised_resolution, shoelace_area }
 
 // Checks everything that holds whatever the verdict is, and that the verdict is true.
 pub fn expect_treemap(boundary: Boundary, nodes: [Node], options: TreeOptions, outcome: TreeFit) {

@@ -1,56 +1,9 @@
-// Slow, plain checks of the spec's rules. They only use what a caller can see.
+// Slow, plain checks of the rules for cells. They only use what a caller can see.
 
-import math { exact_dot, tau }
-import random { Rng }
-import ../cells { Boundary, Cell, Fit, FitOptions, Point, Site, Target }
-
-pub fn point(x: F64, y: F64) -> Point { Point { x, y } }
-
-pub fn ring(count: Size, center: Point, radius: F64) -> List<Point> {
-  List.filled_by(count, i => {
-    angle = tau * F64(i) / F64(count)
-    center + point(angle.cos(), angle.sin()) * radius
-  })
-}
-
-// Each of these is about 4 across, and fits between (0, 0) and (4, 4).
-pub type Shape = square | triangle | strip | disk
-
-pub fn Shape.boundary(self) -> Boundary {
-  match self {
-    :square => Boundary.rectangle(4.0, 4.0)
-    :triangle => Boundary([point(0.0, 0.0), point(0.0, 4.0), point(4.0, 0.0)])
-    :strip => Boundary([point(0.0, 0.0), point(0.1, 0.0), point(4.0, 4.0), point(3.9, 4.0)])
-    :disk => Boundary(ring(40, point(2.0, 2.0), 2.0))
-  }
-}
-
-// This is README.md's figure. Reading `boundary.resolution` would let the checks loosen with it.
-pub fn promised_resolution(corners: [Point]) -> F64 {
-  1e-14 * (corners.flat_map(corner => [corner.x.abs(), corner.y.abs()]).max() else 0.0)
-}
-
-// This is the true area, rounded once. Any more rounding would hide the same fault in the package.
-pub fn shoelace_area(corners: [Point]) -> F64 {
-  next = List.filled_by(corners.size, i => corners[(i + 1) % corners.size])
-  exact_dot(corners.flat_map(at => [at.x, -at.y]), next.flat_map(at => [at.y, at.x])) / 2.0
-}
-
-pub fn diameter(corners: [Point]) -> F64 {
-  corners.flat_map(a => corners.map(b => (a - b).length())).max() else 0.0
-}
-
-pub fn perimeter(corners: [Point]) -> F64 {
-  List.filled_by(corners.size, i => (corners[(i + 1) % corners.size] - corners[i]).length()).sum()
-}
-
-pub fn holds(corners: [Point], inner: Point, slack: F64) -> Bool {
-  for i, corner in corners {
-    side = corners[(i + 1) % corners.size] - corner
-    if side.cross(inner - corner) < -slack * side.length() { return false }
-  }
-
-  true
+import math { exact_dot }
+import ../../cells { Boundary, Cell, Fit, FitOptions, Point, Site, Target }
+import ./plain_geometry {
+  diameter, distance_to_outline, holds, perimeter, promised_resolution, shoelace_area,
 }
 
 // Returns a's power at a point minus b's. It's summed exactly, since the terms may nearly cancel.
@@ -150,17 +103,6 @@ fn touching(corners: [Point], other: [Point], slack: F64) -> List<Point> {
   corners.filter(corner => distance_to_outline(corner, other) <= slack)
 }
 
-pub fn distance_to_outline(at: Point, corners: [Point]) -> F64 {
-  var least = F64.infinity()
-  for i, corner in corners {
-    side = corners[(i + 1) % corners.size] - corner
-    along = ((at - corner).dot(side) / side.length_squared()).clamp(0.0, 1.0)
-    least = min(least, (at - corner - side * along).length())
-  }
-
-  least
-}
-
 // Checks the lists that a least border has `kept`, against `all` those that there are without one.
 // Borders are measured from the corners, and one that's within rounding of its limit may go either
 // way.
@@ -195,16 +137,6 @@ pub fn expect_long_borders(
       }
     }
   }
-}
-
-// Returns up to 30 targets in and around the shapes. Their shares differ up to a thousandfold, and
-// a few are 0.
-pub fn scattered(edit rng: Rng) -> List<Target> {
-  List.filled_by(1 + rng.below(30), i => {
-    position = point(rng.float() * 6.0 - 1.0, rng.float() * 6.0 - 1.0)
-    share = if i > 0 and rng.chance(0.1) { 0.0 } else { 1000.0.pow(rng.float()) }
-    Target { label: "site {i}", position, share }
-  })
 }
 
 // The areas and targets are worked out again here, from the corners and the shares.

@@ -1,0 +1,42 @@
+// Boundaries, sites and trees that several test files use.
+
+import math { tau }
+import ../../cells { Boundary, Node, Point }
+
+pub fn point(x: F64, y: F64) -> Point { Point { x, y } }
+
+pub fn ring(count: Size, center: Point, radius: F64) -> List<Point> {
+  List.filled_by(count, i => {
+    angle = tau * F64(i) / F64(count)
+    center + point(angle.cos(), angle.sin()) * radius
+  })
+}
+
+// Each of these is about 4 across, and fits between (0, 0) and (4, 4).
+pub type Shape = square | triangle | strip | disk
+
+pub fn Shape.boundary(self) -> Boundary {
+  match self {
+    :square => Boundary.rectangle(4.0, 4.0)
+    :triangle => Boundary([point(0.0, 0.0), point(0.0, 4.0), point(4.0, 0.0)])
+    :strip => Boundary([point(0.0, 0.0), point(0.1, 0.0), point(4.0, 4.0), point(3.9, 4.0)])
+    :disk => Boundary(ring(40, point(2.0, 2.0), 2.0))
+  }
+}
+
+// Returns groups that all have the same number of children. The leaves are numbered from 0.
+pub fn even_tree(width: Size, levels: Int, share_of: fn(Int) -> F64) -> List<Node> {
+  var nodes = List.filled_by(width.pow(levels), k => Node.leaf("{k}", share_of(k)))
+  for _ in 1..levels {
+    nodes = nodes.chunks(width).map(chunk => Node.group("group", copy chunk))
+  }
+
+  nodes
+}
+
+// Returns a group that holds a leaf and another such group, and so on to the given depth.
+pub fn staircase(depth: Size) -> Node {
+  var node = Node.leaf("last", 1.0)
+  for _ in 0..depth { node = :group("group", [:leaf("step", 1.0), node]) }
+  node
+}
