@@ -2,11 +2,7 @@ import math { pi }
 import random
 import ../cells { Boundary, Site, divide }
 import ./helpers/cell_checks { expect_power_diagram }
-import ./helpers/inputs { Shape, point, ring }
-
-fn site(x: F64, y: F64, weight: F64 = 0.0) -> Site {
-  Site { label: "{x},{y}", position: point(x, y), weight }
-}
+import ./helpers/inputs { Shape, point, ring, site }
 
 fn areas(sites: [Site]) -> List<F64> {
   divide(Boundary.rectangle(4.0, 4.0), sites).map(cell => cell.area())

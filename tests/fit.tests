@@ -1,15 +1,9 @@
 import random
-import ../cells { Boundary, FitOptions, SiteError, Target, divide, fit }
+import ../cells { Boundary, FitOptions, SiteError, divide, fit }
 import ./helpers/cell_checks { expect_fitted, expect_power_diagram }
 import ./helpers/generators { scattered }
-import ./helpers/inputs { Shape, point, ring }
+import ./helpers/inputs { Shape, point, ring, square, target }
 import ./helpers/plain_geometry { shoelace_area }
-
-fn target(x: F64, y: F64, share: F64 = 1.0) -> Target {
-  Target { label: "{x},{y}", position: point(x, y), share }
-}
-
-fn square() -> Boundary { Boundary.rectangle(4.0, 4.0) }
 
 test "two shares move the border to where it splits the area" {
   :fitted(layout) =

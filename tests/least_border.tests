@@ -9,11 +9,7 @@ import ../cells {
 }
 import ./helpers/cell_checks { expect_long_borders }
 import ./helpers/generators { random_tree, scattered }
-import ./helpers/inputs { Shape, even_tree, point, staircase }
-
-fn site(x: F64, y: F64, weight: F64 = 0.0) -> Site {
-  Site { label: "{x},{y}", position: point(x, y), weight }
-}
+import ./helpers/inputs { Shape, even_tree, point, site, staircase }
 
 fn lists(found: [Cell]) -> List<List<Size>> { found.map(cell => cell.neighbors) }
 

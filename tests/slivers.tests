@@ -1,13 +1,9 @@
 // Cells that are too thin to tell from rounding, where there are many of them or little else.
 
 import random
-import ../cells { Boundary, Cell, Site, divide }
+import ../cells { Boundary, Cell, divide }
 import ./helpers/cell_checks { expect_power_diagram }
-import ./helpers/inputs { point }
-
-fn site(x: F64, y: F64, weight: F64 = 0.0) -> Site {
-  Site { label: "{x},{y}", position: point(x, y), weight }
-}
+import ./helpers/inputs { point, site }
 
 // Checks the usual rules, and that each cell that's left is wide enough to be a boundary.
 fn expect_sound(boundary: Boundary, found: [Cell]) {

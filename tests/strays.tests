@@ -6,13 +6,7 @@ import ../cells { Boundary, FitOptions, Target, fit }
 import ./helpers/cell_checks {
   expect_each_near, expect_fitted, expect_power_diagram, expect_proportions,
 }
-import ./helpers/inputs { Shape, point }
-
-fn field() -> Boundary { Boundary.rectangle(100.0, 60.0) }
-
-fn target(x: F64, y: F64, share: F64 = 1.0) -> Target {
-  Target { label: "{x},{y}", position: point(x, y), share }
-}
+import ./helpers/inputs { Shape, field, point, target }
 
 fn crops() -> List<Target> {
   [target(10.0, 10.0, 1.0), target(50.0, 30.0, 2.0), target(80.0, 50.0, 3.0)]

@@ -1,26 +1,20 @@
 // A tolerance that's tighter than the default mustn't give a worse layout than the default does.
 
 import random { Rng }
-import ../cells { Boundary, FitOptions, Node, Target, Tolerance, TreeOptions, fit, fit_tree }
+import ../cells { FitOptions, Node, Target, Tolerance, TreeOptions, fit, fit_tree }
 import ./helpers/cell_checks { expect_each_near, expect_fitted }
 import ./helpers/generators { random_tree, scattered }
-import ./helpers/inputs { Shape, point }
+import ./helpers/inputs { Shape, field, target }
 import ./helpers/tree_checks { expect_treemap }
 
-fn field() -> Boundary { Boundary.rectangle(100.0, 60.0) }
-
-fn crops() -> List<Target> {
-  [
-    Target { label: "a", position: point(20.0, 40.0), share: 1.0 },
-    Target { label: "b", position: point(90.0, 50.0), share: 2.0 },
-    Target { label: "c", position: point(10.0, 40.0), share: 3.0 },
-    Target { label: "d", position: point(80.0, 40.0), share: 1e-13 },
-  ]
+fn three_targets() -> List<Target> {
+  [target(20.0, 40.0, 1.0), target(90.0, 50.0, 2.0), target(10.0, 40.0, 3.0)]
 }
 
 test "a tolerance of 0 leaves a tiny cell as close as the default does" {
-  expect_fitted(field(), crops(), FitOptions {}, fit(field(), crops()))
-  :stalled(layout) = fit(field(), crops(), FitOptions { tolerance: 0.0 }) else panic("wrong case")
+  targets = three_targets() + [target(80.0, 40.0, 1e-13)]
+  expect_fitted(field(), targets, FitOptions {}, fit(field(), targets))
+  :stalled(layout) = fit(field(), targets, FitOptions { tolerance: 0.0 }) else panic("wrong case")
   expect_each_near(layout.cells.map(cell => cell.area()), [1000.0, 2000.0, 3000.0, 1e-10])
 }
 
@@ -42,12 +36,8 @@ test "a tolerance of 0 leaves a tiny leaf as close as the default does" {
 }
 
 test "a tight tolerance is still met by the others, when a share or a site is left out" {
-  odd = each(
-    Target { label: "dust", position: point(50.0, 20.0), share: 1e-20 },
-    Target { label: "stray", position: point(1e30, 0.0), share: 1.0 },
-  )
-
-  found = fit(field(), crops()[..3] + [odd], FitOptions { tolerance: 1e-13 }).layout().cells
+  odd = each(target(50.0, 20.0, 1e-20), target(1e30, 0.0, 1.0))
+  found = fit(field(), three_targets() + [odd], FitOptions { tolerance: 1e-13 }).layout().cells
   expect_each_near(found.map(cell => cell.area()), [1000.0, 2000.0, 3000.0, 0.0], 1e-13)
 }
 
@@ -64,8 +54,8 @@ test "a fit falls back on the default's cells if going on puts a tiny one off" {
 fn check_tight_fit(shape: Shape, seed: u32) {
   var rng = random.new(seed)
   var targets = scattered(edit rng)
-  for edit target in targets[1..] {
-    if rng.chance(0.2) { target.share = 1e-12.pow(0.5 + rng.float() / 2.0) }
+  for edit each in targets[1..] {
+    if rng.chance(0.2) { each.share = 1e-12.pow(0.5 + rng.float() / 2.0) }
   }
 
   usual = FitOptions { centering_rounds: rng.below(3) }

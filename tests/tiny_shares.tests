@@ -4,7 +4,7 @@ import random { Rng }
 import ../cells { Boundary, FitOptions, Node, Target, TreeOptions, fit, fit_tree }
 import ./helpers/cell_checks { expect_each_near, expect_power_diagram, expect_proportions }
 import ./helpers/generators { random_tree }
-import ./helpers/inputs { Shape, point }
+import ./helpers/inputs { Shape, point, target }
 import ./helpers/tree_checks { expect_treemap }
 
 fn screen() -> Boundary { Boundary.rectangle(1200.0, 800.0) }
@@ -34,12 +34,12 @@ test "tiny leaves don't put a small sibling off, at the top or in a group" {
 
 test "tiny shares don't put a centered fit off" {
   targets = [
-    Target { label: "a", position: point(170.0, 600.0), share: 2.5157739537966868e-24 },
-    Target { label: "b", position: point(471.0, 680.0), share: 500.0 },
-    Target { label: "c", position: point(1112.0, 50.0), share: 1.0 },
-    Target { label: "d", position: point(923.0, 0.0), share: 500.0 },
-    Target { label: "e", position: point(164.0, 40.0), share: 4.493716596104062e-26 },
-    Target { label: "f", position: point(225.0, 640.0), share: 4.274672325352362e-21 },
+    target(170.0, 600.0, 2.5157739537966868e-24),
+    target(471.0, 680.0, 500.0),
+    target(1112.0, 50.0, 1.0),
+    target(923.0, 0.0, 500.0),
+    target(164.0, 40.0, 4.493716596104062e-26),
+    target(225.0, 640.0, 4.274672325352362e-21),
   ]
 
   :stalled(layout) =
@@ -51,10 +51,7 @@ test "tiny shares don't put a centered fit off" {
 
 test "the limit is 1e-16 of all the shares" {
   share = each(0.99e-16, 1.01e-16)
-  targets = [
-    Target { label: "large", position: point(600.0, 400.0), share: 1.0 },
-    Target { label: "tiny", position: point(1.0, 1.0), share },
-  ]
+  targets = [target(600.0, 400.0, 1.0), target(1.0, 1.0, share)]
 
   expect (fit(screen(), targets) is :fitted(_)) == (share > 1e-16)
 

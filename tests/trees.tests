@@ -1,11 +1,10 @@
 import random
 import ../cells { Boundary, Node, Region, TreeError, TreeFit, TreeOptions, fit_tree }
+import ./helpers/cell_checks { expect_each_near }
 import ./helpers/generators { random_tree }
-import ./helpers/inputs { Shape, even_tree, point, staircase }
+import ./helpers/inputs { Shape, even_tree, field, point, staircase }
 import ./helpers/plain_geometry { perimeter }
 import ./helpers/tree_checks { expect_treemap }
-
-fn field() -> Boundary { Boundary.rectangle(100.0, 60.0) }
 
 fn home(power: F64 = 2.0) -> Node { :group("Home", [:leaf("Rent", 6.0), :leaf("Power", power)]) }
 
@@ -28,15 +27,12 @@ fn fitted(nodes: [Node]) -> List<Region> {
   layout.regions
 }
 
-fn expect_areas(regions: [Region], areas: [F64], tolerance: F64 = 1e-6) {
-  expect regions.size == areas.size
-  for i, area in areas { expect regions[i].area().is_near(area, tolerance * area) }
-}
+fn areas_of(regions: [Region]) -> List<F64> { regions.map(region => region.area()) }
 
 test "a budget is laid out in order" {
   regions = fitted([home(), food()])
   expect regions.map(region => region.label).join(" ") == "Home Rent Power Food Groceries Dining"
-  expect_areas(regions, [4000.0, 3000.0, 1000.0, 2000.0, 1500.0, 500.0])
+  expect_each_near(areas_of(regions), [4000.0, 3000.0, 1000.0, 2000.0, 1500.0, 500.0])
   expect regions.map(region => region.depth) == [0, 1, 1, 0, 1, 1]
   expect regions[0].children == [1, 2]
   expect regions.map(region => region.neighbors) == [[3], [2], [1], [0], [5], [4]]
@@ -46,7 +42,7 @@ test "a budget is laid out in order" {
 test "leaves and groups with no share are empty, and don't spoil a success" {
   regions = fitted([home(), food(more: [:leaf("Gifts", 0.0)])] + unspent())
   expect regions.size == 11
-  expect_areas(regions[..6], [4000.0, 3000.0, 1000.0, 2000.0, 1500.0, 500.0])
+  expect_each_near(areas_of(regions[..6]), [4000.0, 3000.0, 1000.0, 2000.0, 1500.0, 500.0])
   for region in regions[6..] {
     expect region.is_empty() and region.target_area == 0.0 and region.neighbors.is_empty()
     expect region.leaf_neighbors.is_empty()
@@ -55,7 +51,7 @@ test "leaves and groups with no share are empty, and don't spoil a success" {
 
 test "an only child gets all of its parent's cell" {
   regions = fitted([:group("A", [:group("B", [:group("C", [:leaf("x", 5.0)])])]), :leaf("y", 5.0)])
-  expect_areas(regions, [3000.0; 5])
+  expect_each_near(areas_of(regions), [3000.0; 5])
   for region in regions[1..4] { expect region.corners == regions[0].corners }
   expect regions.map(region => region.neighbors) == [[4], [], [], [], [0]]
   expect regions.map(region => region.leaf_neighbors) == [[], [], [], [4], [3]]
@@ -72,7 +68,7 @@ test "errors don't pile up over six levels" {
   :fitted(layout) = checked(field(), nodes, TreeOptions { tolerance: 0.01 }) else panic("missed")
   expect layout.regions.size == 1092
   leaves = layout.regions.filter(region => region.is_leaf)
-  expect_areas(leaves, List.filled_by(729, k => 6000.0 * F64(k + 1) / 266085.0), 0.01)
+  expect_each_near(areas_of(leaves), List.filled_by(729, k => 6000.0 * F64(k + 1) / 266085.0), 0.01)
 }
 
 test "with no steps allowed, every group is still divided" {
@@ -164,14 +160,17 @@ test "10,000 leaves are fitted, roundish, and know all their neighbors" {
   regions = fitted(even_tree(10, 4, k => F64(k % 10 + 1)))
   expect regions.size == 11_110
   leaves = regions.filter(region => region.is_leaf)
-  expect_areas(leaves, List.filled_by(10_000, k => 6000.0 * F64(k % 10 + 1) / 55_000.0))
+  expect_each_near(
+    areas_of(leaves),
+    List.filled_by(10_000, k => 6000.0 * F64(k % 10 + 1) / 55_000.0),
+  )
   roundness = leaves.map(leaf => perimeter(leaf.corners).powi(2) / leaf.area())
   expect roundness.sorted_by(ratio => ratio)[5000] < 18.0
 }
 
 test "shares may be too large to add up" {
   pair = Node.group("pair", [:leaf("a", 1e308), :leaf("b", 1e308)])
-  expect_areas(fit_tree(field(), [pair, pair]).layout().regions, [
+  expect_each_near(areas_of(fit_tree(field(), [pair, pair]).layout().regions), [
     3000.0, 1500.0, 1500.0, 3000.0, 1500.0, 1500.0,
   ])
   expect fit_tree(field(), [pair, pair]) is :fitted(_)
@@ -180,7 +179,7 @@ test "shares may be too large to add up" {
 test "a group that's too small to draw isn't a success, or a refusal" {
   nodes: List<Node> = [:group("small", [:leaf("a", 1e-40), :leaf("b", 1e-40)]), :leaf("c", 1.0)]
   :stalled(layout) = checked(field(), nodes) else panic("wrong case")
-  expect_areas(layout.regions[3..], [6000.0])
+  expect_each_near(areas_of(layout.regions[3..]), [6000.0])
   for region in layout.regions[..3] { expect region.target_area > 0.0 and region.area() < 1e-12 }
   expect checked(field(), nodes, TreeOptions { tolerance: 1.0 }) is :fitted(_)
 }

@@ -1,9 +1,17 @@
 // Boundaries, sites and trees that several test files use.
 
 import math { tau }
-import ../../cells { Boundary, Node, Point }
+import ../../cells { Boundary, Node, Point, Site, Target }
 
 pub fn point(x: F64, y: F64) -> Point { Point { x, y } }
+
+pub fn site(x: F64, y: F64, weight: F64 = 0.0) -> Site {
+  Site { label: "{x},{y}", position: point(x, y), weight }
+}
+
+pub fn target(x: F64, y: F64, share: F64 = 1.0) -> Target {
+  Target { label: "{x},{y}", position: point(x, y), share }
+}
 
 pub fn ring(count: Size, center: Point, radius: F64) -> List<Point> {
   List.filled_by(count, i => {
@@ -11,6 +19,10 @@ pub fn ring(count: Size, center: Point, radius: F64) -> List<Point> {
     center + point(angle.cos(), angle.sin()) * radius
   })
 }
+
+pub fn field() -> Boundary { Boundary.rectangle(100.0, 60.0) }
+
+pub fn square() -> Boundary { Boundary.rectangle(4.0, 4.0) }
 
 // Each of these is about 4 across, and fits between (0, 0) and (4, 4).
 pub type Shape = square | triangle | strip | disk
