@@ -3,7 +3,7 @@
 import random { Rng }
 import ../cells { Boundary, FitOptions, Point, Site, Target, divide, fit, relax }
 import ./helpers/cell_checks { expect_power_diagram }
-import ./helpers/inputs { Shape, point }
+import ./helpers/inputs { Shape, point, site }
 import ./helpers/plain_geometry { shoelace_area }
 
 // Returns a number that's on, or very near, a small whole number, or else one of any size.
@@ -21,13 +21,7 @@ fn awkward_point(edit rng: Rng) -> Point {
   point(awkward_number(edit rng), awkward_number(edit rng))
 }
 
-test "awkward sites obey the rules" (shape: Shape, seed: u32) { check_awkward_sites(shape, seed) }
-
-test "cells that a very sharp wedge keeps apart aren't neighbors" {
-  check_awkward_sites(:triangle, 948033071)
-}
-
-fn check_awkward_sites(shape: Shape, seed: u32) {
+test "awkward sites obey the rules" (shape: Shape, seed: u32) {
   var rng = random.new(seed)
   sites = List.filled_by(1 + rng.below(25), i => {
     weight = if rng.chance(0.7) { 0.0 } else { awkward_number(edit rng) }
@@ -35,6 +29,31 @@ fn check_awkward_sites(shape: Shape, seed: u32) {
   })
 
   expect_power_diagram(shape.boundary(), divide(shape.boundary(), sites))
+}
+
+test "cells that a very sharp wedge keeps apart aren't neighbors" {
+  sites = [
+    site(-4.566987964960609e-13, 3.4171589120000323e18),
+    site(-10887832.31795002, 4.0, 3.0),
+    site(2.0, 1.9999999999999998),
+    site(4.0, 2.9834948133209914e-15),
+    site(0.9999999999805054, 3.0),
+    site(3.0692539416350495e-15, 2.999999999965704),
+    site(1.0, 4.0, -248902688.0652967),
+    site(4.0, 1.9999999999999998),
+    site(2.0000000000003566, 2.0),
+    site(733286.736072366, 3.000000000033195, 3.0),
+    site(106833845617883.23, -211881719896728.22),
+    site(0.0, 3.0),
+    site(1.000000000019544, 2.9999999999999964),
+    site(-4.26563307434289e-12, 0.9999999999950097),
+    site(3.2301455067329546e-275, -4.174210405403773e-12),
+    site(1.3143615300839563e-16, 4.0, 4.0),
+    site(3.0, 4.000000000049516, 4.0),
+  ]
+
+  boundary = Shape.triangle.boundary()
+  expect_power_diagram(boundary, divide(boundary, sites))
 }
 
 test "awkward targets are fitted, or the fit says that they weren't" (shape: Shape, seed: u32) {

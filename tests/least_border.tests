@@ -9,7 +9,7 @@ import ../cells {
 }
 import ./helpers/cell_checks { expect_long_borders }
 import ./helpers/generators { random_tree, scattered }
-import ./helpers/inputs { Shape, even_tree, point, site, staircase }
+import ./helpers/inputs { Shape, even_tree, group, leaf, point, site, staircase }
 
 fn lists(found: [Cell]) -> List<List<Size>> { found.map(cell => cell.neighbors) }
 
@@ -195,14 +195,6 @@ test "leaves stay neighbors across a border that's too short for their groups" {
 }
 
 test "only the short borders are left out of any tree" (shape: Shape, seed: u32) {
-  check_random_tree(shape, seed)
-}
-
-test "the tip of a wedge between two leaves is no part of their border" {
-  check_random_tree(:disk, 3348673581)
-}
-
-fn check_random_tree(shape: Shape, seed: u32) {
   var rng = random.new(seed)
   nodes = random_tree(edit rng, [10.0, 1e6, 1e30][rng.below(3)])
   _ = thinned_tree(shape.boundary(), nodes, TreeOptions {
@@ -210,6 +202,33 @@ fn check_random_tree(shape: Shape, seed: u32) {
     centering_rounds: rng.below(3),
     least_border: random_fraction(edit rng),
   })
+}
+
+test "the tip of a wedge between two leaves is no part of their border" {
+  nodes = [
+    group([
+      group([
+        group([leaf(2.171036180306322e28), leaf(31294713045.088863)]),
+        leaf(85617.07815839838),
+        group([leaf(114214786032.59412), leaf(0.0)]),
+        leaf(223971620103.1619),
+      ]),
+      group([
+        group([leaf(15100.511882927063), leaf(6.129184528335988e17), leaf(4.3017365841005715)]),
+        group([leaf(55443633112282.38)]),
+      ]),
+    ]),
+    group([
+      leaf(972843700.5152586),
+      leaf(4719736603.062966),
+      group([leaf(1.8340325742873402e20)]),
+      group([leaf(7802878560.200808), group([leaf(38733518986.06598)])]),
+    ]),
+    leaf(1.0),
+  ]
+
+  options = TreeOptions { max_steps: 40, centering_rounds: 0, least_border: 0.11439802866344106 }
+  _ = thinned_tree(Shape.disk.boundary(), nodes, options)
 }
 
 test "only the short borders are left out between deep leaves" {

@@ -6,7 +6,7 @@ import ../cells { Boundary, FitOptions, Target, fit }
 import ./helpers/cell_checks {
   expect_each_near, expect_fitted, expect_power_diagram, expect_proportions,
 }
-import ./helpers/inputs { Shape, field, point, target }
+import ./helpers/inputs { Shape, field, point, square, target }
 
 fn crops() -> List<Target> {
   [target(10.0, 10.0, 1.0), target(50.0, 30.0, 2.0), target(80.0, 50.0, 3.0)]
@@ -30,19 +30,28 @@ test "a site that's a billion away is still fitted" {
   expect_fitted(field(), targets, options, fit(field(), targets, options))
 }
 
-test "sites at any distance leave those with cells in proportion" (shape: Shape, seed: u32) {
-  check_distant_sites(shape, seed)
-}
-
-test "a distant site doesn't use up the steps that the others need" {
-  check_distant_sites(:triangle, 417)
-}
-
-// Rounding gives each of them all of the boundary in turn.
-test "two distant sites aren't centered onto one point" { check_distant_sites(:square, 2615) }
-
 // Each distant site may be fitted or left empty, and the verdict has to say which.
-fn check_distant_sites(shape: Shape, seed: u32) {
+fn expect_fit_in_proportion(boundary: Boundary, targets: [Target], options: FitOptions) {
+  outcome = fit(boundary, targets, options)
+  found = outcome.layout().cells
+  expect_power_diagram(boundary, found)
+
+  shares = List.filled_by(targets.size, i => {
+    is_left_out = found[i].is_empty() and targets[i].position.length() > 1e6
+    if is_left_out { 0.0 } else { targets[i].share }
+  })
+
+  expect_proportions(boundary, found.map(cell => cell.area()), shares, options.tolerance)
+  expect_proportions(
+    boundary,
+    outcome.layout().target_areas,
+    targets.map(each => each.share),
+    1e-12,
+  )
+  if shares.has(0.0) { expect outcome is :stalled(_) } else { expect outcome is :fitted(_) }
+}
+
+test "sites at any distance leave those with cells in proportion" (shape: Shape, seed: u32) {
   var rng = random.new(seed)
   near = List.filled_by(1 + rng.below(10), _ => point(rng.float(), rng.float()) * 4.0)
   farthest = [1e12, 1e20, 1e99][rng.below(3)]
@@ -53,23 +62,38 @@ fn check_distant_sites(shape: Shape, seed: u32) {
 
   targets = (near + far).map(at => target(at.x, at.y, 10.0.pow(rng.float())))
   options = FitOptions { tolerance: [0.01, 1e-6][rng.below(2)], centering_rounds: rng.below(3) }
-  outcome = fit(shape.boundary(), targets, options)
-  found = outcome.layout().cells
-  expect_power_diagram(shape.boundary(), found)
+  expect_fit_in_proportion(shape.boundary(), targets, options)
+}
 
-  shares = List.filled_by(targets.size, i => {
-    is_left_out = found[i].is_empty() and targets[i].position.length() > 1e6
-    if is_left_out { 0.0 } else { targets[i].share }
-  })
+test "a distant site doesn't use up the steps that the others need" {
+  targets = [
+    target(0.8889320807843561, 2.3892706806959993, 3.042442478544234),
+    target(0.4741310678768933, 0.8140662489036701, 1.3497789918254446),
+    target(2.4473249259294487, 0.5099788221309143, 2.751201870781625),
+    target(0.9851942006945507, 3.2311118449470415, 1.733284817558252),
+    target(1.984404716123283, 3.168145511892824, 5.096370669099039),
+    target(2.828786182108337, 0.5170350575155016, 8.214594036956871),
+    target(2.3989421653238603, 3.122320369275938, 1.8943516584878346),
+    target(1.8985703762690966, 0.8886358999918236, 3.105885837906801),
+    target(3.646988876749016, 3.620967531481407, 9.301690556658892),
+    target(-8050036923552.737, 1161174839882.6135, 7.574407758477602),
+    target(7626831.835213714, -10545612.053798527, 1.2603991562915793),
+    target(-1447676931101.757, 1251277206150.236, 1.6149989398518212),
+  ]
 
-  expect_proportions(shape.boundary(), found.map(cell => cell.area()), shares, options.tolerance)
-  expect_proportions(
-    shape.boundary(),
-    outcome.layout().target_areas,
-    targets.map(each => each.share),
-    1e-12,
-  )
-  if shares.has(0.0) { expect outcome is :stalled(_) } else { expect outcome is :fitted(_) }
+  expect_fit_in_proportion(Shape.triangle.boundary(), targets, FitOptions {})
+}
+
+// Rounding gives each of them all of the boundary in turn.
+test "two distant sites aren't centered onto one point" {
+  targets = [
+    target(2.5001616513903855, 2.675604886856605, 1.3328817713395118),
+    target(-5.769447717653169e60, -5.769447717653167e60, 1.530639993709604),
+    target(2.9273294422132376e52, 2.927329442213237e52, 9.311592017865463),
+    target(6.299448392344869e30, -8.866374585798268e30, 1.333465583098078),
+  ]
+
+  expect_fit_in_proportion(square(), targets, FitOptions { centering_rounds: 2 })
 }
 
 test "the others are centered as if a missing position weren't there" {

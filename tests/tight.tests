@@ -1,10 +1,10 @@
 // A tolerance that's tighter than the default mustn't give a worse layout than the default does.
 
 import random { Rng }
-import ../cells { FitOptions, Node, Target, Tolerance, TreeOptions, fit, fit_tree }
+import ../cells { FitOptions, Node, Region, Target, Tolerance, TreeOptions, fit, fit_tree }
 import ./helpers/cell_checks { expect_each_near, expect_fitted }
 import ./helpers/generators { random_tree, scattered }
-import ./helpers/inputs { Shape, field, target }
+import ./helpers/inputs { Shape, field, group, leaf, target }
 import ./helpers/tree_checks { expect_treemap }
 
 fn three_targets() -> List<Target> {
@@ -18,6 +18,10 @@ test "a tolerance of 0 leaves a tiny cell as close as the default does" {
   expect_each_near(layout.cells.map(cell => cell.area()), [1000.0, 2000.0, 3000.0, 1e-10])
 }
 
+fn expect_default_met(regions: [Region]) {
+  expect_each_near(regions.map(region => region.area()), regions.map(region => region.target_area))
+}
+
 test "a tolerance of 0 leaves a tiny leaf as close as the default does" {
   nodes: List<Node> = [
     :group("first", [:leaf("a", 8.0), :leaf("b", 2.0)]),
@@ -29,10 +33,7 @@ test "a tolerance of 0 leaves a tiny leaf as close as the default does" {
   outcome = fit_tree(field(), nodes, options)
   expect_treemap(field(), nodes, options, outcome)
   :stalled(layout) = outcome else panic("wrong case")
-  expect_each_near(
-    layout.regions.map(region => region.area()),
-    layout.regions.map(region => region.target_area),
-  )
+  expect_default_met(layout.regions)
 }
 
 test "a tight tolerance is still met by the others, when a share or a site is left out" {
@@ -44,14 +45,6 @@ test "a tight tolerance is still met by the others, when a share or a site is le
 fn tight_tolerance(edit rng: Rng) -> Tolerance { [0.0, 0.0, 1e-13, 1e-9, 9e-7][rng.below(5)] }
 
 test "no tighter tolerance loses a fit what the default gives it" (shape: Shape, seed: u32) {
-  check_tight_fit(shape, seed)
-}
-
-test "a fit falls back on the default's cells if going on puts a tiny one off" {
-  check_tight_fit(:strip, 316)
-}
-
-fn check_tight_fit(shape: Shape, seed: u32) {
   var rng = random.new(seed)
   var targets = scattered(edit rng)
   for edit each in targets[1..] {
@@ -69,15 +62,36 @@ fn check_tight_fit(shape: Shape, seed: u32) {
   if outcome is :stalled(_) { expect_each_near(areas, layout.target_areas) }
 }
 
+test "a fit falls back on the default's cells if going on puts a tiny one off" {
+  targets = [
+    target(4.370753589755816, 3.361424558599124, 4.5114519567971065),
+    target(2.279016007493204, -0.31408878748725, 31.042900312184344),
+    target(-0.8425991904821646, 4.200729367247557, 32.80002331266843),
+    target(4.261287683622962, 3.97394134840064, 5.845093825775499),
+    target(1.506024578825195, 4.421354333404926, 1.8530560106115808e-11),
+    target(3.874426416155412, 3.351333340413462, 470.6120259588328),
+    target(4.208397217829908, 4.4085966661315386, 0.0),
+    target(3.1187059953210694, -0.5200615723344146, 2.200165966820995),
+    target(3.1232793363864735, 2.4834833202061315, 502.7363964191474),
+    target(2.395614113308638, 1.8673494978278957, 9.157595517015109e-12),
+    target(4.728098904701803, -0.32188905813551627, 1.558399689216446),
+    target(0.16484947815756734, 3.300698977340602, 2.019746910914452),
+    target(1.0247647337583947, 4.409805208237667, 10.897513680212432),
+    target(0.19069737188898994, -0.6642054752998185, 4.017474811698654),
+    target(-0.5370202223128433, 4.695957953703568, 8.418501205257343),
+    target(-0.37503847698617143, 2.5656818299979456, 244.0360061769564),
+    target(1.290625819833147, 2.017484551642382, 5.8924459415424445e-9),
+    target(3.1110523713151403, 0.0893888926123263, 86.89538403463555),
+    target(1.1965128851118694, 4.792135727011981, 12.304093914920339),
+  ]
+
+  strip = Shape.strip.boundary()
+  expect fit(strip, targets) is :fitted(_)
+  :stalled(layout) = fit(strip, targets, FitOptions { tolerance: 0.0 }) else panic("wrong case")
+  expect_each_near(layout.cells.map(cell => cell.area()), layout.target_areas)
+}
+
 test "no tighter tolerance loses a tree what the default gives it" (shape: Shape, seed: u32) {
-  check_tight_tree(shape, seed)
-}
-
-test "a tree is laid out again if its groups' tighter cells put a tiny leaf off" {
-  check_tight_tree(:strip, 699)
-}
-
-fn check_tight_tree(shape: Shape, seed: u32) {
   var rng = random.new(seed)
   nodes = random_tree(edit rng, 1e15)
   usual = TreeOptions { centering_rounds: [0, 2, 20][rng.below(3)] }
@@ -87,8 +101,28 @@ fn check_tight_tree(shape: Shape, seed: u32) {
   outcome = fit_tree(shape.boundary(), nodes, options)
   expect_treemap(shape.boundary(), nodes, options, outcome)
   :stalled(layout) = outcome else return
-  expect_each_near(
-    layout.regions.map(region => region.area()),
-    layout.regions.map(region => region.target_area),
-  )
+  expect_default_met(layout.regions)
+}
+
+test "a tree is laid out again if its groups' tighter cells put a tiny leaf off" {
+  nodes = [
+    group([
+      group([
+        group([leaf(74409707827.20491), leaf(32175660469.112244), leaf(238753887638846.28)]),
+        leaf(23.38712307657866),
+      ]),
+      leaf(13590.160808389248),
+      group([]),
+    ]),
+    leaf(548683739526.1224),
+    leaf(1.0),
+  ]
+
+  strip = Shape.strip.boundary()
+  expect fit_tree(strip, nodes, TreeOptions { centering_rounds: 0 }) is :fitted(_)
+  options = TreeOptions { tolerance: 0.0, centering_rounds: 0 }
+  outcome = fit_tree(strip, nodes, options)
+  expect_treemap(strip, nodes, options, outcome)
+  :stalled(layout) = outcome else panic("wrong case")
+  expect_default_met(layout.regions)
 }

@@ -1,15 +1,15 @@
 // Shares that are too small to draw, or nearly so, mustn't put the other cells off.
 
 import random { Rng }
-import ../cells { Boundary, FitOptions, Node, Target, TreeOptions, fit, fit_tree }
+import ../cells { Boundary, FitOptions, Layout, Node, Target, TreeOptions, fit, fit_tree }
 import ./helpers/cell_checks { expect_each_near, expect_power_diagram, expect_proportions }
 import ./helpers/generators { random_tree }
-import ./helpers/inputs { Shape, point, target }
+import ./helpers/inputs { Shape, leaf, point, target }
 import ./helpers/tree_checks { expect_treemap }
 
 fn screen() -> Boundary { Boundary.rectangle(1200.0, 800.0) }
 
-fn leaves(shares: [F64]) -> List<Node> { shares.map(share => Node.leaf("{share}", share)) }
+fn leaves(shares: [F64]) -> List<Node> { shares.map(leaf) }
 
 fn stalled_leaf_areas(nodes: [Node]) -> List<F64> {
   outcome = fit_tree(screen(), nodes)
@@ -94,16 +94,18 @@ test "shares that are too small to draw leave the boundary to the others" (
   expect if shares.has(0.0) { outcome is :stalled(_) } else { outcome is :fitted(_) }
 }
 
+// The shares of 1 or more may also get the area of the tiny ones, if those are left out.
+fn expect_large_shares_met(boundary: Boundary, targets: [Target], layout: Layout) {
+  shares = targets.map(each => each.share)
+  tolerance = 1e-6 + shares.sum(share => if share < 1.0 { share } else { 0.0 })
+  for i, share in shares {
+    whole = if share < 1.0 { boundary.area } else { layout.target_areas[i] }
+    expect layout.area_errors[i].abs() <= tolerance * whole
+  }
+}
+
 // These are above the limit, but floats can't always draw them.
 test "shares that are barely drawable don't stall the others" (shape: Shape, seed: u32) {
-  check_barely_drawable(shape, seed)
-}
-
-test "tiny shares that stall a fit are left out, though they're above the limit" {
-  check_barely_drawable(:disk, 32)
-}
-
-fn check_barely_drawable(shape: Shape, seed: u32) {
   var rng = random.new(seed)
   offset = [0.0, 1e4][rng.below(2)]
   boundary = moved(shape, offset)
@@ -112,14 +114,23 @@ fn check_barely_drawable(shape: Shape, seed: u32) {
 
   // That verdict promises nothing, except that more steps may help.
   if outcome is :out_of_steps(_) { return }
+  expect_large_shares_met(boundary, targets, outcome.layout())
+}
 
-  // The others may also get the area of the tiny shares, if those are left out.
-  layout = outcome.layout()
-  tolerance = 1e-6 + targets.sum(target => if target.share < 1.0 { target.share } else { 0.0 })
-  for i, target in targets {
-    whole = if target.share < 1.0 { boundary.area } else { layout.target_areas[i] }
-    expect layout.area_errors[i].abs() <= tolerance * whole
-  }
+test "tiny shares that stall a fit are left out, though they're above the limit" {
+  targets = [
+    target(10000.68960544408, 10001.0, 1.076168480545933),
+    target(10000.285183974902, 10001.0, 1.7538144964268116e-14),
+    target(10002.714946737839, 10001.0, 4.090854215361202e-12),
+    target(10001.746617304107, 10001.0, 3.9938278922087515e-13),
+    target(10001.520705123141, 10001.0, 3.362777425632346e-15),
+    target(10003.337291684384, 10001.0, 15.011115949873195),
+  ]
+
+  boundary = moved(:disk, 1e4)
+  :stalled(layout) =
+    fit(boundary, targets, FitOptions { centering_rounds: 2 }) else panic("wrong case")
+  expect_large_shares_met(boundary, targets, layout)
 }
 
 // Gives each leaf that has no share one that's too small to draw.

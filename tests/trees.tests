@@ -2,7 +2,7 @@ import random
 import ../cells { Boundary, Node, Region, TreeError, TreeFit, TreeOptions, fit_tree }
 import ./helpers/cell_checks { expect_each_near }
 import ./helpers/generators { random_tree }
-import ./helpers/inputs { Shape, even_tree, field, point, staircase }
+import ./helpers/inputs { Shape, even_tree, field, group, leaf, point, staircase }
 import ./helpers/plain_geometry { perimeter }
 import ./helpers/tree_checks { expect_treemap }
 
@@ -109,14 +109,6 @@ test "ordinary trees are fitted, and the same way each time" (shape: Shape, seed
 }
 
 test "any tree obeys the rules, at any scale and with any options" (shape: Shape, seed: u32) {
-  check_awkward_tree(shape, seed)
-}
-
-test "cells that the tip of a wedge keeps apart aren't neighbors" {
-  check_awkward_tree(:strip, 3067328686)
-}
-
-fn check_awkward_tree(shape: Shape, seed: u32) {
   var rng = random.new(seed)
   unit = [1.0, 1.0, 2e-100, 2.5e99][rng.below(4)]
   offset = if unit == 1.0 and rng.chance(0.5) { 1e12.pow(rng.float()) } else { 0.0 }
@@ -127,6 +119,29 @@ fn check_awkward_tree(shape: Shape, seed: u32) {
     max_steps: [0, 2, 40][rng.below(3)],
     centering_rounds: rng.below(3),
   })
+}
+
+test "cells that the tip of a wedge keeps apart aren't neighbors" {
+  nodes = [
+    group([
+      leaf(3.695630751444356e20),
+      group([leaf(630813273841.8572)]),
+      group([
+        group([
+          leaf(2556478086786108.5),
+          leaf(5.372945669674599e24),
+          leaf(9755.587898586475),
+          leaf(3.1046948230766132e29),
+        ]),
+      ]),
+    ]),
+    leaf(1.3609239644438202e26),
+    leaf(579.9074209132006),
+    leaf(1.0),
+  ]
+
+  options = TreeOptions { tolerance: 2.0, max_steps: 2, centering_rounds: 1 }
+  _ = checked(Shape.strip.boundary(), nodes, options)
 }
 
 test "a tree is fitted in the smallest boundary" {
@@ -197,8 +212,8 @@ fn speck() -> Boundary {
 
 test "rounding doesn't break a tie between a leaf and a group" {
   (a, b) = (F64(each(1..10)), F64(each(1..10)))
-  (leaf, pair) = (Node.leaf("sum", a + b), Node.group("pair", [:leaf("a", a), :leaf("b", b)]))
-  nodes = each([leaf, pair], [pair, leaf])[..] + [Node.leaf("other", 0.7)]
+  (sum, pair) = (Node.leaf("sum", a + b), Node.group("pair", [:leaf("a", a), :leaf("b", b)]))
+  nodes = each([sum, pair], [pair, sum])[..] + [Node.leaf("other", 0.7)]
   expect not checked(speck(), nodes).layout().regions[0].is_empty()
 }
 

@@ -36,6 +36,10 @@ pub fn Shape.boundary(self) -> Boundary {
   }
 }
 
+pub fn leaf(share: F64) -> Node { :leaf("{share}", share) }
+
+pub fn group(children: [Node]) -> Node { :group("group", copy children) }
+
 // Returns groups that all have the same number of children. The leaves are numbered from 0.
 pub fn even_tree(width: Size, levels: Int, share_of: fn(Int) -> F64) -> List<Node> {
   var nodes = List.filled_by(width.pow(levels), k => Node.leaf("{k}", share_of(k)))
