@@ -66,29 +66,6 @@ test "shares may be huge, tiny or very uneven" {
     .is_near(16.0 / (3.0 * (large / small) + 1.0), 16e-6 * (small / large))
 }
 
-test "a tiny share is met in a corner of the boundary" {
-  targets = [
-    target(1.0, 1.0, each(1e-11, 1e-12)),
-    target(3.0, 1.5, 2.0),
-    target(2.5, 3.0, 3.0),
-    target(2.0, 2.0, 4.0),
-  ]
-
-  expect_fitted(square(), targets, FitOptions {}, fit(square(), targets))
-}
-
-test "a tiny share is met, whichever site has it" (shape: Shape, seed: u32) {
-  var rng = random.new(seed)
-  count = 3 + rng.below(5)
-  others =
-    List.filled_by(count, _ => target(4.0 * rng.float(), 4.0 * rng.float(), 1.0 + rng.float()))
-  for at in 0..count {
-    var targets = copy others
-    targets[at].share = 1e-12.pow(0.75 + rng.float() / 4.0)
-    expect_fitted(shape.boundary(), targets, FitOptions {}, fit(shape.boundary(), targets))
-  }
-}
-
 test "a share of zero gets an empty cell, even on top of another site" {
   targets = [target(1.0, 1.0, 0.0), target(1.0, 1.0), target(3.0, 3.0, 0.0), target(9.0, 1.0, 3.0)]
   outcome = fit(square(), targets)
@@ -156,40 +133,10 @@ test "a fit succeeds with a tolerance that one of its steps only just misses" (
   expect fit(shape.boundary(), targets, FitOptions { tolerance }) is :fitted(_)
 }
 
-test "a tolerance that floats can't meet stalls soon, and close by" {
-  targets = ring(12, point(2.0, 2.0), 1.0).map(at => target(at.x, at.y, at.x))
-  :stalled(layout) = fit(square(), targets, FitOptions { tolerance: 0.0 }) else panic("wrong case")
-  expect layout.steps < 50 and layout.area_errors.all(error => error.abs() < 1e-12)
-}
-
 test "a fit that stalls says so, however many steps its centering took" {
   targets = ring(12, point(2.0, 2.0), 1.0).map(at => target(at.x, at.y, at.x))
   options = FitOptions { tolerance: 0.0, max_steps: 20, centering_rounds: 40 }
   expect fit(square(), targets, options) is :stalled(layout) and layout.steps > options.max_steps
-}
-
-test "a share that's too small to draw isn't a success, but the others are still met" {
-  targets = [target(1.0, 1.0), target(2.0, 1.0, 1e-40), target(3.0, 1.0, 3.0)]
-  :stalled(layout) = fit(square(), targets) else panic("wrong case")
-  expect layout.area_errors.all(error => error.abs() < 1e-9)
-  expect_power_diagram(square(), layout.cells)
-}
-
-// The second site is too close to those beside it to get a cell, since the finest weights go to the
-// last two, which are closer still. The others need no tuning.
-test "an empty cell isn't a success for a share that rounds to none of the total" {
-  boundary = Boundary([point(-1.0, -1.0), point(1.0, -1.0), point(1.0, 1.0), point(-1.0, 1.0)])
-  targets = [
-    target(-1e-200, -0.5, 1e200),
-    target(0.0, -0.5, 1e-200),
-    target(1e-200, -0.5, 1e200),
-    target(0.0, 0.5, 1e200),
-    target(1e-250, 0.5, 1e200),
-  ]
-
-  outcome = fit(boundary, targets, FitOptions { tolerance: each(1e-6, 0.9) })
-  expect outcome is :stalled(_)
-  expect outcome.layout().cells.map(cell => cell.area()) == [1.0, 0.0, 1.0, 1.0, 1.0]
 }
 
 test "a thin, slanting cell is a success only if its true area is within the tolerance" {

@@ -4,8 +4,14 @@ import random { Rng }
 import ../cells { FitOptions, Node, Region, Target, Tolerance, TreeOptions, fit, fit_tree }
 import ./helpers/cell_checks { expect_each_near, expect_fitted }
 import ./helpers/generators { random_tree, scattered }
-import ./helpers/inputs { Shape, field, group, leaf, target }
-import ./helpers/tree_checks { expect_treemap }
+import ./helpers/inputs { Shape, field, group, leaf, point, ring, square, target }
+import ./helpers/tree_checks { checked_tree }
+
+test "a tolerance that floats can't meet stalls soon, and close by" {
+  targets = ring(12, point(2.0, 2.0), 1.0).map(at => target(at.x, at.y, at.x))
+  :stalled(layout) = fit(square(), targets, FitOptions { tolerance: 0.0 }) else panic("wrong case")
+  expect layout.steps < 50 and layout.area_errors.all(error => error.abs() < 1e-12)
+}
 
 fn three_targets() -> List<Target> {
   [target(20.0, 40.0, 1.0), target(90.0, 50.0, 2.0), target(10.0, 40.0, 3.0)]
@@ -30,9 +36,7 @@ test "a tolerance of 0 leaves a tiny leaf as close as the default does" {
 
   expect fit_tree(field(), nodes) is :fitted(_)
   options = TreeOptions { tolerance: 0.0 }
-  outcome = fit_tree(field(), nodes, options)
-  expect_treemap(field(), nodes, options, outcome)
-  :stalled(layout) = outcome else panic("wrong case")
+  :stalled(layout) = checked_tree(field(), nodes, options) else panic("wrong case")
   expect_default_met(layout.regions)
 }
 
@@ -98,9 +102,7 @@ test "no tighter tolerance loses a tree what the default gives it" (shape: Shape
   if fit_tree(shape.boundary(), nodes, usual) is not :fitted(_) { return }
 
   options = TreeOptions { ..usual, tolerance: tight_tolerance(edit rng) }
-  outcome = fit_tree(shape.boundary(), nodes, options)
-  expect_treemap(shape.boundary(), nodes, options, outcome)
-  :stalled(layout) = outcome else return
+  :stalled(layout) = checked_tree(shape.boundary(), nodes, options) else return
   expect_default_met(layout.regions)
 }
 
@@ -121,8 +123,6 @@ test "a tree is laid out again if its groups' tighter cells put a tiny leaf off"
   strip = Shape.strip.boundary()
   expect fit_tree(strip, nodes, TreeOptions { centering_rounds: 0 }) is :fitted(_)
   options = TreeOptions { tolerance: 0.0, centering_rounds: 0 }
-  outcome = fit_tree(strip, nodes, options)
-  expect_treemap(strip, nodes, options, outcome)
-  :stalled(layout) = outcome else panic("wrong case")
+  :stalled(layout) = checked_tree(strip, nodes, options) else panic("wrong case")
   expect_default_met(layout.regions)
 }

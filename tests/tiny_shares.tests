@@ -1,19 +1,82 @@
-// Shares that are too small to draw, or nearly so, mustn't put the other cells off.
+// Tiny shares, in fits and in trees. Those that can be drawn are met, and the rest mustn't put the
+// other cells off.
 
 import random { Rng }
 import ../cells { Boundary, FitOptions, Layout, Node, Target, TreeOptions, fit, fit_tree }
-import ./helpers/cell_checks { expect_each_near, expect_power_diagram, expect_proportions }
+import ./helpers/cell_checks {
+  expect_each_near, expect_fitted, expect_power_diagram, expect_proportions,
+}
 import ./helpers/generators { random_tree }
-import ./helpers/inputs { Shape, leaf, point, target }
-import ./helpers/tree_checks { expect_treemap }
+import ./helpers/inputs { Shape, field, food, home, leaf, point, square, target }
+import ./helpers/tree_checks { checked_tree }
 
 fn screen() -> Boundary { Boundary.rectangle(1200.0, 800.0) }
 
-fn leaves(shares: [F64]) -> List<Node> { shares.map(leaf) }
+fn leaves(shares: [F64]) -> List<Node> { shares.map(share => leaf(share)) }
+
+test "a tiny share is met in a corner of the boundary" {
+  targets = [
+    target(1.0, 1.0, each(1e-11, 1e-12)),
+    target(3.0, 1.5, 2.0),
+    target(2.5, 3.0, 3.0),
+    target(2.0, 2.0, 4.0),
+  ]
+
+  expect_fitted(square(), targets, FitOptions {}, fit(square(), targets))
+}
+
+test "a tiny share is met, whichever site has it" (shape: Shape, seed: u32) {
+  var rng = random.new(seed)
+  count = 3 + rng.below(5)
+  others =
+    List.filled_by(count, _ => target(4.0 * rng.float(), 4.0 * rng.float(), 1.0 + rng.float()))
+  for at in 0..count {
+    var targets = copy others
+    targets[at].share = 1e-12.pow(0.75 + rng.float() / 4.0)
+    expect_fitted(shape.boundary(), targets, FitOptions {}, fit(shape.boundary(), targets))
+  }
+}
+
+test "a tiny leaf is drawn if it's above the limit" {
+  (share, tolerance) = each((1e-13, 1e-6), (2e-15, 0.1))
+  nodes = [home(), food(share)]
+  expect checked_tree(field(), nodes, TreeOptions { tolerance }) is :fitted(_)
+}
+
+test "a share that's too small to draw isn't a success, but the others are still met" {
+  targets = [target(1.0, 1.0), target(2.0, 1.0, 1e-40), target(3.0, 1.0, 3.0)]
+  :stalled(layout) = fit(square(), targets) else panic("wrong case")
+  expect layout.area_errors.all(error => error.abs() < 1e-9)
+  expect_power_diagram(square(), layout.cells)
+}
+
+// The second share is left out for its size. It's 1e-400 of the total, which rounds to 0, and an
+// empty cell would meet a target of 0. The others need no tuning.
+test "an empty cell isn't a success for a share that rounds to none of the total" {
+  boundary = Boundary([point(-1.0, -1.0), point(1.0, -1.0), point(1.0, 1.0), point(-1.0, 1.0)])
+  targets = [
+    target(-1e-200, -0.5, 1e200),
+    target(0.0, -0.5, 1e-200),
+    target(1e-200, -0.5, 1e200),
+    target(0.0, 0.5, 1e200),
+    target(1e-250, 0.5, 1e200),
+  ]
+
+  outcome = fit(boundary, targets, FitOptions { tolerance: each(1e-6, 0.9) })
+  expect outcome is :stalled(_)
+  expect outcome.layout().cells.map(cell => cell.area()) == [1.0, 0.0, 1.0, 1.0, 1.0]
+}
+
+test "a group that's too small to draw isn't a success, or a refusal" {
+  nodes: List<Node> = [:group("small", [:leaf("a", 1e-40), :leaf("b", 1e-40)]), :leaf("c", 1.0)]
+  :stalled(layout) = checked_tree(field(), nodes) else panic("wrong case")
+  expect_each_near(layout.regions[3..].map(region => region.area()), [6000.0])
+  for region in layout.regions[..3] { expect region.target_area > 0.0 and region.area() < 1e-12 }
+  expect checked_tree(field(), nodes, TreeOptions { tolerance: 1.0 }) is :fitted(_)
+}
 
 fn stalled_leaf_areas(nodes: [Node]) -> List<F64> {
-  outcome = fit_tree(screen(), nodes)
-  expect_treemap(screen(), nodes, TreeOptions {}, outcome)
+  outcome = checked_tree(screen(), nodes)
   expect outcome is :stalled(_)
   outcome.layout().regions.filter(region => region.is_leaf).map(leaf => leaf.area())
 }
@@ -147,8 +210,7 @@ test "leaves that are too small to draw change no cell, at any depth" (shape: Sh
   nodes = random_tree(edit rng, [100.0, 1e14][rng.below(2)]) + leaves([0.0, 0.0, 0.0])
   dusty = with_dust(edit rng, nodes)
   options = TreeOptions { centering_rounds: [0, 2, 20][rng.below(3)] }
-  outcome = fit_tree(boundary, dusty, options)
-  expect_treemap(boundary, dusty, options, outcome)
+  outcome = checked_tree(boundary, dusty, options)
   expect outcome is not :fitted(_)
   expect outcome.layout().regions.map(region => region.corners)
     == fit_tree(boundary, nodes, options).layout().regions.map(region => region.corners)

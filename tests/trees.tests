@@ -1,29 +1,17 @@
 import random
-import ../cells { Boundary, Node, Region, TreeError, TreeFit, TreeOptions, fit_tree }
+import ../cells { Boundary, Node, Region, TreeError, TreeOptions, fit_tree }
 import ./helpers/cell_checks { expect_each_near }
 import ./helpers/generators { random_tree }
-import ./helpers/inputs { Shape, even_tree, field, group, leaf, point, staircase }
+import ./helpers/inputs { Shape, even_tree, field, food, group, home, leaf, point, staircase }
 import ./helpers/plain_geometry { perimeter }
-import ./helpers/tree_checks { expect_treemap }
-
-fn home(power: F64 = 2.0) -> Node { :group("Home", [:leaf("Rent", 6.0), :leaf("Power", power)]) }
-
-fn food(dining: F64 = 1.0, more: [Node] = []) -> Node {
-  :group("Food", [Node.leaf("Groceries", 3.0), Node.leaf("Dining", dining)] + more)
-}
+import ./helpers/tree_checks { checked_tree }
 
 fn unspent() -> List<Node> {
   [:group("Fun", [:leaf("Trips", 0.0), :leaf("Books", 0.0)]), :group("Spare", [])]
 }
 
-fn checked(boundary: Boundary, nodes: [Node], options: TreeOptions = TreeOptions {}) -> TreeFit {
-  outcome = fit_tree(boundary, nodes, options)
-  expect_treemap(boundary, nodes, options, outcome)
-  outcome
-}
-
 fn fitted(nodes: [Node]) -> List<Region> {
-  :fitted(layout) = checked(field(), nodes) else panic("missed")
+  :fitted(layout) = checked_tree(field(), nodes) else panic("missed")
   layout.regions
 }
 
@@ -59,20 +47,21 @@ test "an only child gets all of its parent's cell" {
 
 test "a lone leaf gets the boundary exactly, with no steps" {
   options = TreeOptions { tolerance: 0.0, max_steps: 0 }
-  expect checked(field(), [:group("a", [:leaf("b", 0.3)])], options) is :fitted(layout)
+  expect checked_tree(field(), [:group("a", [:leaf("b", 0.3)])], options) is :fitted(layout)
     and layout.steps == 0
 }
 
 test "errors don't pile up over six levels" {
   nodes = even_tree(3, 6, k => F64(k + 1))
-  :fitted(layout) = checked(field(), nodes, TreeOptions { tolerance: 0.01 }) else panic("missed")
+  :fitted(layout) =
+    checked_tree(field(), nodes, TreeOptions { tolerance: 0.01 }) else panic("missed")
   expect layout.regions.size == 1092
   leaves = layout.regions.filter(region => region.is_leaf)
   expect_each_near(areas_of(leaves), List.filled_by(729, k => 6000.0 * F64(k + 1) / 266085.0), 0.01)
 }
 
 test "with no steps allowed, every group is still divided" {
-  outcome = checked(field(), even_tree(3, 6, k => F64(k + 1)), TreeOptions { max_steps: 0 })
+  outcome = checked_tree(field(), even_tree(3, 6, k => F64(k + 1)), TreeOptions { max_steps: 0 })
   :out_of_steps(layout) = outcome else panic("wrong case")
   expect layout.regions.size == 1092 and layout.steps == 0
   expect layout.regions.all(region => not region.is_empty())
@@ -86,14 +75,15 @@ test "one group that runs out decides the verdict, whether or not others stall" 
   uneven = Node.group("uneven", even_tree(8, 1, k => 10.0.powi(k)))
   hopeless = Node.group("hopeless", [:leaf("large", 1e7), :leaf("small", 1e-40)])
   nodes: List<Node> = [:group("all", each([uneven, hopeless], [hopeless, uneven]))]
-  expect checked(field(), nodes, TreeOptions { max_steps: 5, centering_rounds: 0 })
+  expect checked_tree(field(), nodes, TreeOptions { max_steps: 5, centering_rounds: 0 })
     is :out_of_steps(_)
-  expect checked(field(), nodes) is :stalled(_)
+  expect checked_tree(field(), nodes) is :stalled(_)
 }
 
 test "the steps of every group are counted" {
   options = TreeOptions { tolerance: 1e-12, max_steps: 1, centering_rounds: 0 }
-  expect checked(field(), even_tree(3, 3, k => F64(k + 1)), options).layout().steps == 1 + 3 + 9
+  expect checked_tree(field(), even_tree(3, 3, k => F64(k + 1)), options).layout().steps
+    == 1 + 3 + 9
 }
 
 test "ordinary trees are fitted, and the same way each time" (shape: Shape, seed: u32) {
@@ -104,7 +94,7 @@ test "ordinary trees are fitted, and the same way each time" (shape: Shape, seed
     centering_rounds: [0, 1, 20][rng.below(3)],
   }
 
-  outcome = checked(shape.boundary(), nodes, options)
+  outcome = checked_tree(shape.boundary(), nodes, options)
   expect outcome is :fitted(_) and fit_tree(shape.boundary(), nodes, options) == outcome
 }
 
@@ -114,7 +104,7 @@ test "any tree obeys the rules, at any scale and with any options" (shape: Shape
   offset = if unit == 1.0 and rng.chance(0.5) { 1e12.pow(rng.float()) } else { 0.0 }
   boundary = Boundary(shape.boundary().corners.map(corner => corner * unit + point(offset, 0.0)))
   nodes = random_tree(edit rng, [10.0, 1e15, 1e30, 1e300][rng.below(4)])
-  _ = checked(boundary, nodes, TreeOptions {
+  _ = checked_tree(boundary, nodes, TreeOptions {
     tolerance: [0.0, 1e-6, 0.5, 2.0][rng.below(4)],
     max_steps: [0, 2, 40][rng.below(3)],
     centering_rounds: rng.below(3),
@@ -141,29 +131,29 @@ test "cells that the tip of a wedge keeps apart aren't neighbors" {
   ]
 
   options = TreeOptions { tolerance: 2.0, max_steps: 2, centering_rounds: 1 }
-  _ = checked(Shape.strip.boundary(), nodes, options)
+  _ = checked_tree(Shape.strip.boundary(), nodes, options)
 }
 
 test "a tree is fitted in the smallest boundary" {
-  expect checked(Boundary.rectangle(1e-100, 2e-100), [home(), food()]) is :fitted(_)
+  expect checked_tree(Boundary.rectangle(1e-100, 2e-100), [home(), food()]) is :fitted(_)
 }
 
 test "a tree may be 1,000 deep" {
   options = TreeOptions { tolerance: each(0.1, 1e-6) }
-  expect checked(field(), [staircase(1000)], options) is :fitted(_)
+  expect checked_tree(field(), [staircase(1000)], options) is :fitted(_)
 }
 
 test "deep leaves find each other across a long, slanting border" {
   nodes = [staircase(1000), staircase(700)]
   options = TreeOptions { centering_rounds: each(0, 20) }
-  expect checked(each(Shape.strip, Shape.disk).boundary(), nodes, options) is :fitted(_)
+  expect checked_tree(each(Shape.strip, Shape.disk).boundary(), nodes, options) is :fitted(_)
 }
 
 // With enough centering, these settle into a grid, whose corners meet to within rounding.
 test "leaves that meet at a point aren't neighbors" {
   boundary = Boundary.rectangle(100.0, 80.0)
   options = TreeOptions { tolerance: 1e-14, centering_rounds: 500 }
-  leaves = checked(boundary, even_tree(2, 4, _ => 1.0), options)
+  leaves = checked_tree(boundary, even_tree(2, 4, _ => 1.0), options)
     .layout().regions
     .filter(region => region.is_leaf)
   expect leaves.map(leaf => leaf.leaf_neighbors.size).sorted()
@@ -191,20 +181,6 @@ test "shares may be too large to add up" {
   expect fit_tree(field(), [pair, pair]) is :fitted(_)
 }
 
-test "a group that's too small to draw isn't a success, or a refusal" {
-  nodes: List<Node> = [:group("small", [:leaf("a", 1e-40), :leaf("b", 1e-40)]), :leaf("c", 1.0)]
-  :stalled(layout) = checked(field(), nodes) else panic("wrong case")
-  expect_each_near(areas_of(layout.regions[3..]), [6000.0])
-  for region in layout.regions[..3] { expect region.target_area > 0.0 and region.area() < 1e-12 }
-  expect checked(field(), nodes, TreeOptions { tolerance: 1.0 }) is :fitted(_)
-}
-
-test "a tiny leaf is drawn if it's above the limit" {
-  (share, tolerance) = each((1e-13, 1e-6), (2e-15, 0.1))
-  nodes = [home(), food(share)]
-  expect checked(field(), nodes, TreeOptions { tolerance }) is :fitted(_)
-}
-
 // Its resolution is 0.01, so there's no room in it for two cells.
 fn speck() -> Boundary {
   Boundary([point(1e12, 0.0), point(1e12 + 0.032, 0.0), point(1e12, 0.032)])
@@ -214,7 +190,7 @@ test "rounding doesn't break a tie between a leaf and a group" {
   (a, b) = (F64(each(1..10)), F64(each(1..10)))
   (sum, pair) = (Node.leaf("sum", a + b), Node.group("pair", [:leaf("a", a), :leaf("b", b)]))
   nodes = each([sum, pair], [pair, sum])[..] + [Node.leaf("other", 0.7)]
-  expect not checked(speck(), nodes).layout().regions[0].is_empty()
+  expect not checked_tree(speck(), nodes).layout().regions[0].is_empty()
 }
 
 test "a cell that's too thin to divide goes to its largest child, or the first that ties" {
@@ -225,7 +201,7 @@ test "a cell that's too thin to divide goes to its largest child, or the first t
     ([Node.leaf("c", 0.0), pair, Node.leaf("d", 3.1)], "d"),
   )
 
-  :stalled(layout) = checked(speck(), nodes) else panic("wrong case")
+  :stalled(layout) = checked_tree(speck(), nodes) else panic("wrong case")
   expect layout.regions
       .filter(region => not region.is_empty())
       .map(region => region.label)

@@ -40,6 +40,15 @@ pub fn leaf(share: F64) -> Node { :leaf("{share}", share) }
 
 pub fn group(children: [Node]) -> Node { :group("group", copy children) }
 
+// This and `food` are the two groups of README.md's budget.
+pub fn home(power: F64 = 2.0) -> Node {
+  :group("Home", [:leaf("Rent", 6.0), :leaf("Power", power)])
+}
+
+pub fn food(dining: F64 = 1.0, more: [Node] = []) -> Node {
+  :group("Food", [Node.leaf("Groceries", 3.0), Node.leaf("Dining", dining)] + more)
+}
+
 // Returns groups that all have the same number of children. The leaves are numbered from 0.
 pub fn even_tree(width: Size, levels: Int, share_of: fn(Int) -> F64) -> List<Node> {
   var nodes = List.filled_by(width.pow(levels), k => Node.leaf("{k}", share_of(k)))

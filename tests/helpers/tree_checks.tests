@@ -1,10 +1,21 @@
 // Slow, plain checks of the rules for trees. They only use what a caller can see.
 
-import ../../cells { Boundary, Node, Point, Region, TreeFit, TreeOptions }
+import ../../cells { Boundary, Node, Point, Region, TreeFit, TreeOptions, fit_tree }
 import ./plain_geometry { diameter, distance_to_outline, holds, promised_resolution, shoelace_area }
 
+// Lays out a tree, and checks the result.
+pub fn checked_tree(
+  boundary: Boundary,
+  nodes: [Node],
+  options: TreeOptions = TreeOptions {},
+) -> TreeFit {
+  outcome = fit_tree(boundary, nodes, options)
+  expect_treemap(boundary, nodes, options, outcome)
+  outcome
+}
+
 // Checks everything that holds whatever the verdict is, and that the verdict is true.
-pub fn expect_treemap(boundary: Boundary, nodes: [Node], options: TreeOptions, outcome: TreeFit) {
+fn expect_treemap(boundary: Boundary, nodes: [Node], options: TreeOptions, outcome: TreeFit) {
   regions = outcome.layout().regions
   var shares = List<F64>()
   top = expect_listed(nodes, regions, none, 0, edit shares)

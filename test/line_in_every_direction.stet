@@ -1,5 +1,6 @@
-// Times lines of sites in every direction, with runs that get no cell in every part. Losing a cell
-// is never much more work than having one.
+// Times `divide` for lines of sites in every direction, with runs that get no cell in every part.
+// Each is compared with the same line without a run, since losing a cell should never be much more
+// work than having one.
 
 import random
 import ../cells { Boundary, Point, Site }

@@ -1,4 +1,5 @@
-// Times many sites on a straight line, where a run of them gets no cell.
+// Times `divide` and `fit` against a fixed limit, for 200,000 sites on a straight line where a run
+// of them gets no cell. It also checks every area.
 
 import ../cells { Boundary, Cell, Point, Site, Target }
 
