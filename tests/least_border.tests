@@ -7,9 +7,10 @@ import ../cells {
   Boundary, Cell, Fit, FitOptions, Layout, LeastBorder, Node, Region, Site, Target, TreeFit,
   TreeLayout, TreeOptions, divide, fit, fit_tree, relax,
 }
-import ./helpers/cell_checks { expect_long_borders }
+import ./helpers/cell_checks { expect_each_near, expect_long_borders }
 import ./helpers/generators { random_tree, scattered }
 import ./helpers/inputs { Shape, even_tree, group, leaf, point, site, staircase }
+import ./helpers/plain_geometry { perimeter }
 
 fn lists(found: [Cell]) -> List<List<Size>> { found.map(cell => cell.neighbors) }
 
@@ -180,6 +181,22 @@ test "a tree's least border applies to both kinds of neighbors" {
   :fitted(high) =
     thinned_tree(boundary, nodes, TreeOptions { least_border: 0.45 }) else panic("missed")
   expect high.regions == low.regions.map(without_lists)
+}
+
+// The two squares' border is a quarter of each perimeter. The first least border leaves it short by
+// half of the resolution, and the second by twice the resolution.
+test "a tree's border counts if it's short by no more than the resolution" {
+  boundary = Boundary.rectangle(20.0, 10.0)
+  expect boundary.resolution == 2e-13
+  (least_border, is_kept) = each((0.25 + 2.5e-15, true), (0.25 + 1e-14, false))
+  options = TreeOptions { centering_rounds: 200, least_border }
+  regions = thinned_tree(boundary, [leaf(1.0), leaf(1.0)], options).layout().regions
+  expect_each_near(regions.map(region => region.area()), [100.0, 100.0], 1e-14)
+  expect_each_near(regions.map(region => perimeter(region.corners)), [40.0, 40.0], 1e-14)
+
+  expected: List<List<Size>> = if is_kept { [[1], [0]] } else { [[], []] }
+  expect regions.map(region => region.neighbors) == expected
+  expect regions.map(region => region.leaf_neighbors) == expected
 }
 
 test "leaves stay neighbors across a border that's too short for their groups" {

@@ -6,7 +6,7 @@ import ../cells { Boundary, FitOptions, Target, fit }
 import ./helpers/cell_checks {
   expect_each_near, expect_fitted, expect_power_diagram, expect_proportions,
 }
-import ./helpers/inputs { Shape, field, point, square, target }
+import ./helpers/inputs { Shape, crowd, field, point, square, target }
 
 fn crops() -> List<Target> {
   [target(10.0, 10.0, 1.0), target(50.0, 30.0, 2.0), target(80.0, 50.0, 3.0)]
@@ -28,6 +28,26 @@ test "a site that's a billion away is still fitted" {
   targets = [target(10.0, 10.0), target(50.0, 30.0), target(1e9, 1e9)]
   options = FitOptions { centering_rounds: each(0, 20) }
   expect_fitted(field(), targets, options, fit(field(), targets, options))
+}
+
+// A million times the square root of the field's area is 7.75e7.
+test "a fit that stalls only leaves out a site that's past the limit" {
+  :stalled(near) = fit(field(), crowd() + [target(7e7, 30.0, 5.0)]) else panic("wrong case")
+  expect near.cells[4].area().is_near(2000.0, 0.01)
+
+  :stalled(far) = fit(field(), crowd() + [target(8e7, 30.0, 5.0)]) else panic("wrong case")
+  expect far.cells[4].is_empty()
+}
+
+test "a distant site that stalls a fit is left empty where it is, but centering brings it in" {
+  targets = crops() + [target(1e13, 1e13, 4.0)]
+  :stalled(plain) = fit(field(), targets) else panic("wrong case")
+  expect_each_near(plain.cells.map(cell => cell.area()), [1000.0, 2000.0, 3000.0, 0.0])
+  expect plain.cells[3].site.position == point(1e13, 1e13)
+
+  :fitted(centered) =
+    fit(field(), targets, FitOptions { centering_rounds: 20 }) else panic("missed")
+  expect_each_near(centered.cells.map(cell => cell.area()), [600.0, 1200.0, 1800.0, 2400.0])
 }
 
 // Each distant site may be fitted or left empty, and the verdict has to say which.

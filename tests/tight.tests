@@ -24,6 +24,17 @@ test "a tolerance of 0 leaves a tiny cell as close as the default does" {
   expect_each_near(layout.cells.map(cell => cell.area()), [1000.0, 2000.0, 3000.0, 1e-10])
 }
 
+test "a tighter tolerance goes on from the default, and all of the steps count" {
+  targets = three_targets() + [target(80.0, 40.0, 4.0)]
+  expect fit(field(), targets) is :fitted(usual) and usual.steps == 4
+  expect fit(field(), targets, FitOptions { tolerance: 1e-12 }) is :fitted(tight)
+    and tight.steps == 5
+
+  options = FitOptions { tolerance: 1e-12, max_steps: 4 }
+  :out_of_steps(layout) = fit(field(), targets, options) else panic("wrong case")
+  expect_each_near(layout.cells.map(cell => cell.area()), [600.0, 1200.0, 1800.0, 2400.0])
+}
+
 fn expect_default_met(regions: [Region]) {
   expect_each_near(regions.map(region => region.area()), regions.map(region => region.target_area))
 }
@@ -106,8 +117,9 @@ test "no tighter tolerance loses a tree what the default gives it" (shape: Shape
   expect_default_met(layout.regions)
 }
 
-test "a tree is laid out again if its groups' tighter cells put a tiny leaf off" {
-  nodes = [
+// In the strip, with no centering, its first layout at a tolerance of 0 misses the default.
+fn fragile_tree() -> List<Node> {
+  [
     group([
       group([
         group([leaf(74409707827.20491), leaf(32175660469.112244), leaf(238753887638846.28)]),
@@ -119,10 +131,20 @@ test "a tree is laid out again if its groups' tighter cells put a tiny leaf off"
     leaf(548683739526.1224),
     leaf(1.0),
   ]
+}
 
-  strip = Shape.strip.boundary()
+test "a tree is laid out again if its groups' tighter cells put a tiny leaf off" {
+  (strip, nodes) = (Shape.strip.boundary(), fragile_tree())
   expect fit_tree(strip, nodes, TreeOptions { centering_rounds: 0 }) is :fitted(_)
   options = TreeOptions { tolerance: 0.0, centering_rounds: 0 }
   :stalled(layout) = checked_tree(strip, nodes, options) else panic("wrong case")
   expect_default_met(layout.regions)
+}
+
+test "a tree that's laid out again has the default's regions, and the steps of both layouts" {
+  (strip, options) = (Shape.strip.boundary(), TreeOptions { centering_rounds: 0 })
+  :fitted(usual) = fit_tree(strip, fragile_tree(), options) else panic("missed")
+  tight = fit_tree(strip, fragile_tree(), TreeOptions { ..options, tolerance: 0.0 }).layout()
+  expect tight.regions == usual.regions
+  expect usual.steps == 55 and tight.steps == 112
 }

@@ -7,7 +7,7 @@ import ./helpers/cell_checks {
   expect_each_near, expect_fitted, expect_power_diagram, expect_proportions,
 }
 import ./helpers/generators { random_tree }
-import ./helpers/inputs { Shape, field, food, home, leaf, point, square, target }
+import ./helpers/inputs { Shape, crowd, field, food, home, leaf, point, square, target }
 import ./helpers/tree_checks { checked_tree }
 
 fn screen() -> Boundary { Boundary.rectangle(1200.0, 800.0) }
@@ -121,6 +121,13 @@ test "the limit is 1e-16 of all the shares" {
   // It's a larger part of its group.
   nodes = [Node.leaf("large", 1.0), Node.group("small", leaves([1e-12, share]))]
   expect fit_tree(screen(), nodes).layout().regions[3].is_empty() == (share < 1e-16)
+}
+
+// The crowd's shares add up to 10.
+test "a fit that stalls only leaves out a share that's under 1e-9 of the total" {
+  (share, is_empty) = each((2e-8, false), (5e-9, true))
+  :stalled(layout) = fit(field(), crowd() + [target(99.0, 1.0, share)]) else panic("wrong case")
+  expect layout.cells[4].is_empty() == is_empty
 }
 
 // Floats are coarser far from the origin, so smaller cells go wrong there sooner.

@@ -24,6 +24,16 @@ pub fn field() -> Boundary { Boundary.rectangle(100.0, 60.0) }
 
 pub fn square() -> Boundary { Boundary.rectangle(4.0, 4.0) }
 
+// Two pairs of sites that are so close together that they stall a fit in the field.
+pub fn crowd() -> List<Target> {
+  [
+    target(20.0, 20.0, 1.0),
+    target(20.0 + 1e-11, 20.0, 2.0),
+    target(80.0, 40.0, 3.0),
+    target(80.0, 40.0 + 1e-11, 4.0),
+  ]
+}
+
 // Each of these is about 4 across, and fits between (0, 0) and (4, 4).
 pub type Shape = square | triangle | strip | disk
 
