@@ -7,9 +7,10 @@ import ../cells {
   Boundary, Cell, Fit, FitOptions, Layout, LeastBorder, Node, Region, Site, Target, TreeFit,
   TreeLayout, TreeOptions, divide, fit, fit_tree, relax,
 }
-import ./helpers/cell_checks { expect_each_near, expect_long_borders }
+import ./helpers/cell_checks { expect_each_near }
 import ./helpers/generators { random_tree, scattered }
 import ./helpers/inputs { Shape, even_tree, group, leaf, point, site, staircase }
+import ./helpers/neighbor_checks { expect_long_borders }
 import ./helpers/plain_geometry { perimeter }
 
 fn lists(found: [Cell]) -> List<List<Size>> { found.map(cell => cell.neighbors) }

@@ -2,9 +2,8 @@
 
 import math { exact_dot }
 import ../../cells { Boundary, Cell, Fit, FitOptions, Point, Site, Target }
-import ./plain_geometry {
-  diameter, distance_to_outline, holds, perimeter, promised_resolution, shoelace_area,
-}
+import ./neighbor_checks { expect_neighbors, for_cells }
+import ./plain_geometry { diameter, holds, promised_resolution, shoelace_area }
 
 // Returns a's power at a point minus b's. It's summed exactly, since the terms may nearly cancel.
 fn power_difference(at: Point, a: Site, b: Site) -> F64 {
@@ -55,88 +54,9 @@ pub fn expect_power_diagram(boundary: Boundary, found: [Cell]) {
   // A gap may run the whole length of a thin boundary.
   length = max(boundary.area.sqrt(), diameter(boundary.corners) / 10.0)
   expect total.is_near(boundary.area, slack * length * F64(found.size))
-  expect_neighbors(found, slack)
-}
 
-// Neighbors are mutual, they touch, and cells with a side in common are neighbors.
-fn expect_neighbors(found: [Cell], slack: F64) {
-  is_narrow = found.map(cell => cell.area() <= slack * diameter(cell.corners))
-  for i, cell in found {
-    expect cell.neighbors.is_sorted() and Set.of(cell.neighbors).size == cell.neighbors.size
-    expect not cell.neighbors.has(i)
-    expect cell.neighbors.all(j => not found[j].is_empty())
-
-    // The cells on each side of very thin ones seem to touch, though those are between them.
-    parted = reached_through(found, is_narrow, i)
-    for j, other in found {
-      expect cell.neighbors.has(j) == other.neighbors.has(i)
-      if j >= i { continue }
-
-      shared =
-        touching(cell.corners, other.corners, slack) + touching(other.corners, cell.corners, slack)
-
-      if cell.neighbors.has(j) {
-        expect shared.any(a => shared.any(b => (a - b).length() > slack / 10.0))
-      } else if not parted.has(j) and diameter(shared) >= 10.0 * slack {
-        // The only other cells that seem to touch are those on each side of a wedge, near its tip.
-        expect cell.neighbors.any(k => {
-          other.neighbors.has(k)
-            and shared.all(at => distance_to_outline(at, found[k].corners) <= slack)
-        })
-      }
-    }
-  }
-}
-
-// Returns the cells that a walk from neighbor to neighbor can reach, if it only crosses narrow
-// ones.
-fn reached_through(found: [Cell], is_narrow: [Bool], start: Size) -> Set<Size> {
-  var reached = Set<Size>(), waiting = copy found[start].neighbors
-  while waiting.pop() is some(at) {
-    if reached.add(at) and is_narrow[at] { waiting.extend(found[at].neighbors) }
-  }
-
-  reached
-}
-
-fn touching(corners: [Point], other: [Point], slack: F64) -> List<Point> {
-  corners.filter(corner => distance_to_outline(corner, other) <= slack)
-}
-
-// Checks the lists that a least border has `kept`, against `all` those that there are without one.
-// Borders are measured from the corners, and one that's within rounding of its limit may go either
-// way.
-pub fn expect_long_borders(
-  boundary: Boundary,
-  polygons: [List<Point>],
-  all: [List<Size>],
-  kept: [List<Size>],
-  least_border: F64,
-) {
-  slack = 10.0 * promised_resolution(boundary.corners)
-  for i, mine in polygons {
-    expect kept[i] == all[i].filter(j => kept[i].has(j))
-    for j in all[i] {
-      theirs = polygons[j]
-      length = diameter(touching(mine, theirs, slack) + touching(theirs, mine, slack))
-      expect kept[i].has(j) == kept[j].has(i)
-      if kept[i].has(j) {
-        expect length >= least_border * min(perimeter(mine), perimeter(theirs)) - slack
-      } else {
-        // Two cells also seem to touch along the tip of a wedge that's between them.
-        wedged = all[i].filter(k => all[j].has(k)).sum(k => {
-          corners = mine + theirs + polygons[k]
-          diameter(
-            corners.filter(
-              at => [i, j, k].all(cell => distance_to_outline(at, polygons[cell]) <= slack)
-            )
-          )
-        })
-
-        expect length - wedged < least_border * perimeter(mine) + slack
-      }
-    }
-  }
+  (polygons, lists) = (found.map(cell => cell.corners), found.map(cell => cell.neighbors))
+  expect_neighbors(polygons, lists, List<Size>.filled_by(found.size, i => i), slack, for_cells)
 }
 
 // The areas and targets are worked out again here, from the corners and the shares.

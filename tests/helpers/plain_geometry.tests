@@ -42,3 +42,23 @@ pub fn distance_to_outline(at: Point, corners: [Point]) -> F64 {
 
   least
 }
+
+// Returns the corners of either polygon that are within reach of the other's outline.
+pub fn common_corners(a: [Point], b: [Point], reach: F64) -> List<Point> {
+  a.filter(corner => distance_to_outline(corner, b) <= reach)
+    + b.filter(corner => distance_to_outline(corner, a) <= reach)
+}
+
+pub fn box_around(corners: [Point], slack: F64) -> (Point, Point) {
+  margin = Point { x: slack, y: slack }
+  var low = margin * F64.infinity(), high = -low
+  for corner in corners {
+    (low, high) = (low.min(corner - margin), high.max(corner + margin))
+  }
+
+  (low, high)
+}
+
+pub fn boxes_overlap(a: (Point, Point), b: (Point, Point)) -> Bool {
+  a.0.x <= b.1.x and b.0.x <= a.1.x and a.0.y <= b.1.y and b.0.y <= a.1.y
+}

@@ -1,7 +1,8 @@
 // Slow, plain checks of the rules for trees. They only use what a caller can see.
 
 import ../../cells { Boundary, Node, Point, Region, TreeFit, TreeOptions, fit_tree }
-import ./plain_geometry { diameter, distance_to_outline, holds, promised_resolution, shoelace_area }
+import ./neighbor_checks { expect_neighbors, for_trees }
+import ./plain_geometry { diameter, holds, promised_resolution, shoelace_area }
 
 // Lays out a tree, and checks the result.
 pub fn checked_tree(
@@ -22,8 +23,10 @@ fn expect_treemap(boundary: Boundary, nodes: [Node], options: TreeOptions, outco
   expect shares.size == regions.size
 
   slack = 10.0 * promised_resolution(boundary.corners)
-  expect_tiling(boundary.corners, top.map(i => regions[i].corners), slack)
-  expect_borders(regions, top, region => region.neighbors, slack)
+  polygons = regions.map(region => region.corners)
+  siblings = regions.map(region => region.neighbors)
+  expect_tiling(boundary.corners, top.map(i => polygons[i]), slack)
+  expect_neighbors(polygons, siblings, top, slack, for_trees)
   total = top.sum(i => shares[i])
   var is_within = true
   for i, region in regions {
@@ -36,13 +39,13 @@ fn expect_treemap(boundary: Boundary, nodes: [Node], options: TreeOptions, outco
     expect shares[i] > 0.0 or region.is_empty()
     is_within = is_within and region.area_error.abs() <= options.tolerance * region.target_area
     if not region.is_leaf {
-      expect_tiling(region.corners, region.children.map(child => regions[child].corners), slack)
-      expect_borders(regions, region.children, child => child.neighbors, slack)
+      expect_tiling(region.corners, region.children.map(child => polygons[child]), slack)
+      expect_neighbors(polygons, siblings, region.children, slack, for_trees)
     }
   }
 
   expect (outcome is :fitted(_)) == is_within
-  expect_leaf_borders(regions, slack)
+  expect_leaf_neighbors(regions, slack)
 }
 
 // Walks the nodes beside their regions, and adds each one's total share to the list. Returns their
@@ -111,71 +114,14 @@ fn has_side_against(polygon: [Point], other: [Point], slack: F64) -> Bool {
   false
 }
 
-fn expect_leaf_borders(regions: [Region], slack: F64) {
+fn expect_leaf_neighbors(regions: [Region], slack: F64) {
   leaves = List<Size>.filled_by(regions.size, i => i).filter(i => regions[i].is_leaf)
-  expect_borders(regions, leaves, leaf => leaf.leaf_neighbors, slack)
+  (polygons, lists) = (regions.map(each => each.corners), regions.map(each => each.leaf_neighbors))
+  expect_neighbors(polygons, lists, leaves, slack, for_trees)
   for region in regions {
     // The two lists agree about leaves that are siblings.
     expect region.is_leaf or region.leaf_neighbors.is_empty()
     expect region.leaf_neighbors.filter(i => regions[i].parent == region.parent)
       == region.neighbors.filter(i => region.is_leaf and regions[i].is_leaf)
   }
-}
-
-// Those in the pool list only each other, and do so when their polygons share a border. That's left
-// open where the shared length is close to the limit, or a cell between them is about that thin.
-fn expect_borders(
-  regions: [Region],
-  pool: [Size],
-  listed_by: fn(Region) -> List<Size>,
-  slack: F64,
-) {
-  members = Set.of(pool)
-  boxes = pool.map(i => box_around(regions[i].corners, slack))
-  narrow = pool.map(i => regions[i]).filter(region => {
-    not region.is_empty() and region.area() <= slack * diameter(region.corners)
-  })
-
-  for at, i in pool {
-    listed = listed_by(regions[i])
-    expect listed.is_sorted() and Set.of(listed).size == listed.size and not listed.has(i)
-    for j in listed {
-      expect members.has(j) and listed_by(regions[j]).has(i)
-      expect diameter(common_corners(regions[i], regions[j], slack)) > 0.4 * slack
-    }
-
-    for earlier, j in pool[..at] {
-      if not overlap(boxes[at], boxes[earlier]) or listed.has(j) { continue }
-      common = common_corners(regions[i], regions[j], slack / 10.0)
-      if diameter(common) < slack { continue }
-      if narrow.any(other => common.any(end => distance_to_outline(end, other.corners) <= slack)) {
-        continue
-      }
-
-      // The only other cells that seem to touch are those on each side of a wedge, near its tip.
-      expect diameter(common) < 1e4 * slack and listed.any(k => {
-        listed_by(regions[j]).has(k)
-          and common.all(end => distance_to_outline(end, regions[k].corners) <= slack)
-      })
-    }
-  }
-}
-
-fn common_corners(a: Region, b: Region, slack: F64) -> List<Point> {
-  a.corners.filter(corner => distance_to_outline(corner, b.corners) <= slack)
-    + b.corners.filter(corner => distance_to_outline(corner, a.corners) <= slack)
-}
-
-fn box_around(corners: [Point], slack: F64) -> (Point, Point) {
-  margin = Point { x: slack, y: slack }
-  var low = margin * F64.infinity(), high = -low
-  for corner in corners {
-    (low, high) = (low.min(corner - margin), high.max(corner + margin))
-  }
-
-  (low, high)
-}
-
-fn overlap(a: (Point, Point), b: (Point, Point)) -> Bool {
-  a.0.x <= b.1.x and b.0.x <= a.1.x and a.0.y <= b.1.y and b.0.y <= a.1.y
 }
