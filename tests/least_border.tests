@@ -9,7 +9,7 @@ import ../cells {
 }
 import ./helpers/cell_checks { expect_each_near }
 import ./helpers/generators { random_tree, scattered }
-import ./helpers/inputs { Shape, even_tree, group, leaf, point, site, staircase }
+import ./helpers/inputs { Shape, even_tree, group, leaf, point, site, square, staircase }
 import ./helpers/neighbor_checks { expect_long_borders }
 import ./helpers/plain_geometry { perimeter }
 
@@ -222,7 +222,7 @@ test "only the short borders are left out of any tree" (shape: Shape, seed: u32)
   })
 }
 
-test "the tip of a wedge between two leaves is no part of their border" {
+test "only the short borders are left out of a tree whose shares are 1e28 apart" {
   nodes = [
     group([
       group([
@@ -247,6 +247,19 @@ test "the tip of a wedge between two leaves is no part of their border" {
 
   options = TreeOptions { max_steps: 40, centering_rounds: 0, least_border: 0.11439802866344106 }
   _ = thinned_tree(Shape.disk.boundary(), nodes, options)
+}
+
+test "the tip of a wedge between two leaves is no part of their border" {
+  nodes = [
+    leaf(20836478.376358934),
+    leaf(693426024.2794886),
+    leaf(362430151828954.8),
+    leaf(6891845939121500.0),
+    leaf(1.0),
+  ]
+
+  options = TreeOptions { max_steps: 40, centering_rounds: 1, least_border: 0.3262321871066752 }
+  _ = thinned_tree(square(), nodes, options)
 }
 
 test "only the short borders are left out between deep leaves" {

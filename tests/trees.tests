@@ -111,7 +111,7 @@ test "any tree obeys the rules, at any scale and with any options" (shape: Shape
   })
 }
 
-test "cells that the tip of a wedge keeps apart aren't neighbors" {
+test "a tree whose shares are 1e29 apart obeys the rules, with hardly any steps" {
   nodes = [
     group([
       leaf(3.695630751444356e20),
@@ -132,6 +132,11 @@ test "cells that the tip of a wedge keeps apart aren't neighbors" {
 
   options = TreeOptions { tolerance: 2.0, max_steps: 2, centering_rounds: 1 }
   _ = checked_tree(Shape.strip.boundary(), nodes, options)
+}
+
+test "cells that the tip of a wedge keeps apart aren't neighbors" {
+  nodes = [leaf(3.422333836314611), leaf(943066254130329.8), leaf(610971641010197.8), leaf(1.0)]
+  _ = checked_tree(Shape.strip.boundary(), nodes, TreeOptions { max_steps: 1, centering_rounds: 1 })
 }
 
 test "a tree is fitted in the smallest boundary" {
