@@ -17,6 +17,7 @@ import ./geometry/exact { Seed }
 import ./geometry/ordering
 import ./geometry/polygons
 import ./pairs
+import ./tolerances { default_tolerance }
 import ./trees/division { Division, Seam, joins_two_cells }
 import ./trees/outline as outlines { Outline }
 import ./trees/touching
@@ -136,9 +137,8 @@ fn cells_around(boundary: Boundary, sites: [Site], least_border: LeastBorder) ->
 // by their total. A share of 0 gets an empty cell, and so does one that's too small to draw.
 pub data Target { label: Text, position: Point, share: F64 }
 
-pub type Tolerance = F64 where 0.0 <= it < F64.infinity()
-
-const default_tolerance: Tolerance = 1e-6
+// A finite number that isn't negative.
+pub type Tolerance = tolerances.Tolerance
 
 pub data FitOptions {
   // How far an area may be from its target, as a fraction of that target.
@@ -265,7 +265,8 @@ pub fn fit(boundary: Boundary, targets: [Target], options: FitOptions = FitOptio
     zero_needs_no_area(cell.area(), options.tolerance)
   }
 
-  if layout.is_within(options.tolerance) { return :fitted(layout) }
+  is_met = tolerances.are_within(layout.area_errors, layout.target_areas, options.tolerance)
+  if is_met { return :fitted(layout) }
   if last_steps < options.max_steps { :stalled(layout) } else { :out_of_steps(layout) }
 }
 
@@ -328,27 +329,13 @@ fn Drawing.new(boundary: Boundary, sites: [Site], least_border: LeastBorder) -> 
 fn Drawing.meets(self, tuning: Tuning) -> Bool {
   require every member in tuning.members { member.index < @cells.size }
 
-  for at, member in tuning.members {
-    wanted = tuning.goal.targets[at] * tuning.goal.boundary.area
-    error = @areas[member.index] - wanted
-    if not (error.abs() <= tuning.goal.tolerance * wanted) { return false }
-  }
-
-  true
+  wanted = tuning.goal.targets.map(fraction => fraction * tuning.goal.boundary.area)
+  errors = List.filled_by(wanted.size, at => @areas[tuning.members[at].index] - wanted[at])
+  tolerances.are_within(errors, wanted, tuning.goal.tolerance)
 }
 
 internal fn total_steps(earlier: Size, later: Size) -> Size {
   Size.of(earlier + later) else panic("no fit runs long enough to take 2^56 steps")
-}
-
-fn Layout.is_within(self, tolerance: F64) -> Bool {
-  require @area_errors.size == @target_areas.size
-
-  for i, error in @area_errors {
-    if not (error.abs() <= tolerance * @target_areas[i]) { return false }
-  }
-
-  true
 }
 
 // Returns a site for each target. Those that aren't members get no area.

@@ -119,9 +119,9 @@ pub fn fit_tree(boundary: Boundary, nodes: [Node], options: TreeOptions = TreeOp
   target_areas = node_targets(boundary, outline, shares)
   nesting = closest_nesting(boundary, outline, drawn_shares(shares), options)
   regions = regions_of(outline, nesting, target_areas, options.least_border, boundary.resolution)
-  is_within = regions.all(each => each.area_error.abs() <= options.tolerance * each.target_area)
+  area_errors = regions.map(region => region.area_error)
   layout = TreeLayout { regions, steps: nesting.steps }
-  if is_within { return :fitted(layout) }
+  if tolerances.are_within(area_errors, target_areas, options.tolerance) { return :fitted(layout) }
   if nesting.has_run_out { :out_of_steps(layout) } else { :stalled(layout) }
 }
 
@@ -290,12 +290,9 @@ fn closest_nesting(
 fn meets_default(nesting: Division, target_areas: [F64]) -> Bool {
   require nesting.polygons.size == target_areas.size
 
-  for i, wanted in target_areas {
-    error = polygons.area(nesting.polygons[i]) - wanted
-    if not (error.abs() <= default_tolerance * wanted) { return false }
-  }
-
-  true
+  errors =
+    List.filled_by(target_areas.size, i => polygons.area(nesting.polygons[i]) - target_areas[i])
+  tolerances.are_within(errors, target_areas, default_tolerance)
 }
 
 // Divides the boundary among the top-level nodes, and then each group's cell among its children.
