@@ -3,7 +3,7 @@
 
 pub module
 
-part tree
+part drawing, tree
 
 must only panic explicitly
 must terminate
@@ -235,7 +235,7 @@ pub fn fit(boundary: Boundary, targets: [Target], options: FitOptions = FitOptio
     are_cells_of_their_sites(boundary, result.layout().cells, options.least_border)
   }
 
-  // A tighter tolerance than the default is only tried for at the end, by `closest_drawing`.
+  // A tighter tolerance than the default is only tried for at the end, by `Request.finish`.
   usual = max(options.tolerance, default_tolerance)
   var tuning = Tuning(boundary, usual, sharers(targets), will_center: options.centering_rounds > 0)
   var steps: Size = 0
@@ -255,7 +255,8 @@ pub fn fit(boundary: Boundary, targets: [Target], options: FitOptions = FitOptio
   prove every i, target in targets { target.share > 0.0 or identical(target_areas[i], 0.0) }
 
   var last_steps = tuning.settle(options.max_steps)
-  Drawing { cells, areas } = closest_drawing(boundary, targets, options, tuning, edit last_steps)
+  request = Request { boundary, targets, options }
+  Drawing { cells, areas } = request.finish(tuning, edit last_steps)
   area_errors = List.filled_by(cells.size, i => areas[i] - target_areas[i])
   layout = Layout { cells, target_areas, area_errors, steps: total_steps(steps, last_steps) }
 
@@ -270,92 +271,8 @@ pub fn fit(boundary: Boundary, targets: [Target], options: FitOptions = FitOptio
   if last_steps < options.max_steps { :stalled(layout) } else { :out_of_steps(layout) }
 }
 
-// Goes on from the tuning's tolerance to the caller's, if that's tighter. Chasing the large cells'
-// rounding can put a tiny one off, so the result is only used if it still meets the tuning's.
-// allow(slow-guard): It's one pass, and importers would prove a `proved require` again.
-fn closest_drawing(
-  boundary: Boundary,
-  targets: [Target],
-  options: FitOptions,
-  take tuning: Tuning,
-  edit steps: Size,
-) -> Drawing {
-  require steps <= options.max_steps
-  require every member in tuning.members { member.index < targets.size }
-  claim are_cells_of_their_sites(boundary, result.cells, options.least_border)
-
-  if options.tolerance < tuning.goal.tolerance {
-    var tighter = copy tuning
-    steps += tighter.aim_for(options.tolerance, options.max_steps - steps)
-    drawing = tuned_drawing(boundary, targets, options, tighter, edit steps)
-    if drawing.meets(tuning) { return drawing }
-  }
-
-  tuned_drawing(boundary, targets, options, tuning, edit steps)
-}
-
-// Returns a cell for each target, and adds any steps that it takes to those already taken.
-// allow(slow-guard): It's one pass, and importers would prove a `proved require` again.
-fn tuned_drawing(
-  boundary: Boundary,
-  targets: [Target],
-  options: FitOptions,
-  take tuning: Tuning,
-  edit steps: Size,
-) -> Drawing {
-  require steps <= options.max_steps
-  require every member in tuning.members { member.index < targets.size }
-  claim are_cells_of_their_sites(boundary, result.cells, options.least_border)
-
-  drawing = Drawing(boundary, tuned_sites(boundary, targets, tuning), options.least_border)
-  if not tuning.trial.meets(tuning.goal) or drawing.meets(tuning) { return drawing }
-
-  // The tuning measures its own cells, which rounding may have put just inside the tolerance.
-  steps += tuning.aim_for(tuning.goal.tolerance / 2.0, options.max_steps - steps)
-  Drawing(boundary, tuned_sites(boundary, targets, tuning), options.least_border)
-}
-
-// An exact area is slow to measure, so each cell's is kept.
-type Drawing { cells: List<Cell>, areas: List<F64> }
-  claim @areas.size == @cells.size and every i, cell in @cells { identical(@areas[i], cell.area()) }
-
-fn Drawing.new(boundary: Boundary, sites: [Site], least_border: LeastBorder) -> Drawing {
-  cells = cells_around(boundary, sites, least_border)
-  areas = cells.map(cell => cell.area())
-  Drawing { cells, areas }
-}
-
-// Whether the cells of the tuning's members meet its goal.
-fn Drawing.meets(self, tuning: Tuning) -> Bool {
-  require every member in tuning.members { member.index < @cells.size }
-
-  wanted = tuning.goal.targets.map(fraction => fraction * tuning.goal.boundary.area)
-  errors = List.filled_by(wanted.size, at => @areas[tuning.members[at].index] - wanted[at])
-  tolerances.are_within(errors, wanted, tuning.goal.tolerance)
-}
-
 internal fn total_steps(earlier: Size, later: Size) -> Size {
   Size.of(earlier + later) else panic("no fit runs long enough to take 2^56 steps")
-}
-
-// Returns a site for each target. Those that aren't members get no area.
-fn tuned_sites(boundary: Boundary, targets: [Target], tuning: Tuning) -> List<Site> {
-  require every member in tuning.members { member.index < targets.size }
-  claim result.size == targets.size and every i, site in result {
-    site.label == targets[i].label
-      and (identical(site.position, targets[i].position) or any member in tuning.members {
-        member.index == i and identical(site.position, member.position)
-      })
-  }
-
-  weight = losing_weight(boundary, tuning.trial.seeds[0])
-  var all = targets.map(target => Seed { position: target.position, weight })
-  for at, member in tuning.members { all[member.index] = tuning.trial.seeds[at] }
-  List.filled_by(targets.size, i => Site {
-    label: targets[i].label,
-    position: all[i].position,
-    weight: all[i].weight,
-  })
 }
 
 // Checks the targets, and returns those that have a share.
@@ -402,16 +319,6 @@ fn position_key(position: Point) -> (u64, u64) {
 // If a tiny share's area were rounded to 0, an empty cell would meet it.
 fn target_area(boundary: Boundary, share: F64, fraction: F64) -> F64 {
   if share > 0.0 { max(fraction * boundary.area, F64.smallest_normal()) } else { 0.0 }
-}
-
-// Returns a weight with which a site, wherever it is, loses all of the boundary to the seed.
-fn losing_weight(boundary: Boundary, seed: Seed) -> F64 {
-  var farthest = 0.0
-  for corner in boundary.corners {
-    farthest = max(farthest, (corner - seed.position).length_squared())
-  }
-
-  -2.0 * (farthest + seed.weight.abs())
 }
 
 // The claims above are written in these terms.
