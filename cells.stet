@@ -12,7 +12,8 @@ import math
 import ./boundary as boundaries
 import ./diagram
 import ./fitting/centering
-import ./fitting/tuning as tunings { Member, Tuning, fractions_of_total }
+import ./fitting/leaving_out
+import ./fitting/tuning { Member, Tuning, fractions_of_total }
 import ./geometry/exact { Seed }
 import ./geometry/ordering
 import ./geometry/polygons

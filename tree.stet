@@ -234,7 +234,11 @@ fn drawn_shares(shares: [F64]) -> List<F64> {
   require not shares.is_empty()
 
   fractions = fractions_of_total(shares)
-  List.filled_by(shares.size, i => if tunings.is_drawable(fractions[i]) { shares[i] } else { 0.0 })
+  List.filled_by(shares.size, i => if leaving_out.is_drawable(fractions[i]) {
+    shares[i]
+  } else {
+    0.0
+  })
 }
 
 fn node_targets(boundary: Boundary, outline: Outline, shares: [F64]) -> List<F64> {

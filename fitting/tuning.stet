@@ -1,28 +1,14 @@
-// The sites that a fit is tuning, with their goal and their cells so far. Newton's method moves all
-// the weights together, so a site that can't get its area holds back the rest, and is left out.
+// The sites that a fit is tuning, with their goal and their cells so far. leaving_out.stet says
+// which sites it gives up on, and when.
 
 import math
 import ../boundary { Boundary }
 import ../geometry/exact { Point }
 import ../geometry/ordering
-import ../geometry/polygons
 import ./centering
+import ./leaving_out
 import ./newton { Goal, Trial }
 import ./start
-
-// A share under this fraction of the total is too small to draw. It's about a float's precision.
-const least_fraction = 1e-16
-
-// One under this fraction may be too, if its cell has to be a strip or is far from the origin.
-const doubtful_fraction = 1e-9
-
-// A site may be too far away for its cell to be tuned, if it's this many times the square root of
-// the boundary's area from it.
-const doubtful_distance = 1e6
-
-// From this many times the boundary's length away, the finest change of a site's weight moves its
-// border past the whole boundary.
-const hopeless_distance = 1e18
 
 // A site that has a share, and its index in the caller's list.
 pub data Member { index: Size, position: Point, share: F64 }
@@ -51,14 +37,11 @@ pub fn Tuning.new(
   require not given.is_empty()
   claim are_among(result.members, given)
 
-  // The sites that are out of reach go first, so that their shares don't make others look tiny.
   var tuning = cold(boundary, tolerance, given)
-  _ = tuning.keep(tuning.within_reach(will_center))
-  _ = tuning.keep(tuning.goal.targets.map(fraction => is_drawable(fraction)))
+  if leaving_out.without_hopeless_sites(tuning, will_center) is some(kept) { tuning.restart(kept) }
+  if leaving_out.without_undrawable_shares(tuning) is some(kept) { tuning.restart(kept) }
   tuning
 }
-
-pub fn is_drawable(fraction: F64) -> Bool { fraction >= least_fraction }
 
 fn cold(take boundary: Boundary, tolerance: F64, given: [Member]) -> Tuning {
   require not given.is_empty()
@@ -90,7 +73,7 @@ pub fn Tuning.center(edit self, max_steps: Size) -> Size {
   steps
 }
 
-// Tunes the weights, and returns the number of steps that it took. If that stalls with a visible
+// Tunes the weights, and returns the number of steps that it took. If that stalls with a large
 // cell off its target, it starts again without the members that may be to blame.
 pub fn Tuning.settle(edit self, max_steps: Size) -> Size {
   claim result <= max_steps and are_among(@members, old @members)
@@ -99,11 +82,12 @@ pub fn Tuning.settle(edit self, max_steps: Size) -> Size {
   var steps = 0
   for _ in 0..@members.size {
     steps += newton.tune(edit @trial, @goal, max_steps - steps)
-    is_spoiled = @trial.worst_error(@goal, least_target: doubtful_fraction) > @goal.tolerance
-    if steps == max_steps or not is_spoiled { break }
+    if steps == max_steps or not leaving_out.has_large_cell_off(self) { break }
 
-    is_large = @goal.targets.map(fraction => fraction >= doubtful_fraction)
-    if not @keep(@without_farthest()) and not @keep(is_large) { break }
+    kept = leaving_out.without_farthest_sites(self)
+      else leaving_out.without_doubtful_shares(self)
+      else break
+    @restart(kept)
   }
 
   steps
@@ -117,43 +101,10 @@ pub fn Tuning.aim_for(edit self, tolerance: F64, max_steps: Size) -> Size {
   newton.tune(edit @trial, @goal, max_steps)
 }
 
-// Starts again with just the members that are marked, unless that's all or none of them. Returns
-// whether it did.
-fn Tuning.keep(edit self, is_kept: [Bool]) -> Bool {
-  require is_kept.size == @members.size
-  claim are_among(@members, old @members)
+// Starts again from nothing, with just these members.
+fn Tuning.restart(edit self, kept: [Member]) {
+  require not kept.is_empty()
+  claim are_among(@members, kept)
 
-  kept = ordering.indexes(@members.size).filter(at => is_kept[at]).map(at => @members[at])
-  if kept.is_empty() or kept.size == @members.size { return false }
   self = cold(@goal.boundary, @goal.tolerance, kept)
-  true
-}
-
-// Marks all but the hopeless sites, so that the rest are tuned while they're centered. If rounding
-// happens to give one a cell, the fit may still succeed, so they all stay for now.
-fn Tuning.within_reach(self, will_center: Bool) -> List<Bool> {
-  (low, high) = polygons.bounds(@goal.boundary.corners)
-  limit = hopeless_distance * (high - low).length()
-  is_near = @distances().map(distance => distance <= limit)
-  is_lucky = if will_center {
-    ordering.indexes(@members.size).any(at => not is_near[at] and @trial.has_cell(at))
-  } else {
-    @trial.has_every_cell()
-  }
-
-  is_near.map(each => each or is_lucky)
-}
-
-// Marks all but the farthest of the doubtful sites. The nearer ones may do well without those.
-fn Tuning.without_farthest(self) -> List<Bool> {
-  distances = @distances()
-  farthest = distances.max() else never
-  limit = max(doubtful_distance * @goal.boundary.area.sqrt(), farthest / 10.0)
-  distances.map(distance => distance <= limit)
-}
-
-// Returns how far each member is from the upright box around the boundary.
-fn Tuning.distances(self) -> List<F64> {
-  (low, high) = polygons.bounds(@goal.boundary.corners)
-  @members.map(member => (member.position - member.position.max(low).min(high)).length())
 }

@@ -36,7 +36,7 @@ pub fn Division.new(
   var division = Division { polygons: List.filled(shares.size, List<Point>()) }
   boundary = boundaries.part_of(whole, cell) else return division
   largest = shares.find_max_by(share => share) else return division
-  members = drawable(boundary, shares)
+  members = larger_than_slivers(boundary, shares)
   if members.size > 1 and fitted(boundary, members.map(i => shares[i]), options) is some(fit) {
     found = fit.layout().cells
     division.place(
@@ -95,9 +95,10 @@ pub fn Division.contacts(self, resolution: F64) -> List<Contact> {
   })
 }
 
-// Returns the indexes of the shares that could have a cell. Any cell that's smaller than the
-// resolution squared is a sliver, and chasing one would only squeeze the others.
-fn drawable(boundary: Boundary, shares: [F64]) -> List<Size> {
+// Returns the indexes of the shares whose parts of this cell are over the resolution squared. Any
+// smaller one is a sliver, and chasing it would only squeeze the others. This limit is an area, and
+// comes before those that `fit` applies, in fitting/leaving_out.stet.
+fn larger_than_slivers(boundary: Boundary, shares: [F64]) -> List<Size> {
   claim ordering.is_rising(result) and every i in result { i < shares.size }
 
   least = shares.sum() * (boundary.resolution.powi(2) / boundary.area)
