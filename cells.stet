@@ -15,6 +15,7 @@ import ./fitting/centering
 import ./fitting/leaving_out
 import ./fitting/tuning { Member, Tuning, fractions_of_total }
 import ./geometry/exact { Seed }
+import ./geometry/keys
 import ./geometry/ordering
 import ./geometry/polygons
 import ./pairs
@@ -289,32 +290,24 @@ fn sharers(targets: [Target]) -> List<Member> fails SiteError {
   var members = List<Size>(), owners = Map<(u64, u64), Size>()
   for i, target in targets {
     invariant every j in 0..i {
-      if targets[j].share > 0.0 { owners.get(position_key(targets[j].position)) == j }
+      if targets[j].share > 0.0 { owners.get(keys.by_value(targets[j].position)) == j }
     }
 
     invariant every key, j in owners {
-      j < i and targets[j].share > 0.0 and position_key(targets[j].position) == key
+      j < i and targets[j].share > 0.0 and keys.by_value(targets[j].position) == key
     }
 
     if not boundaries.is_in_range(target.position) { fail :bad_position(i) }
     if not (0.0 <= target.share < F64.infinity()) { fail :bad_share(i) }
     if target.share == 0.0 { continue }
 
-    owner = owners.get_or_insert(position_key(target.position), i)
+    owner = owners.get_or_insert(keys.by_value(target.position), i)
     if owner != i { fail :same_position(owner, i) }
     members.push(i)
   }
 
   if members.is_empty() { fail :no_shares }
   members.map(i => Member { index: i, position: targets[i].position, share: targets[i].share })
-}
-
-// Equal positions have equal keys, though 0 and -0 have different bits.
-fn position_key(position: Point) -> (u64, u64) {
-  (
-    if position.x == 0.0 { 0 } else { position.x.bits() },
-    if position.y == 0.0 { 0 } else { position.y.bits() },
-  )
 }
 
 // If a tiny share's area were rounded to 0, an empty cell would meet it.

@@ -1,6 +1,7 @@
 // Moves sites to the centers of their cells, while the cells keep their target areas.
 
-import ../geometry/exact { Point, Seed }
+import ../geometry/exact { Seed }
+import ../geometry/keys
 import ../geometry/polygons
 import ./newton { Goal, Trial }
 import ./start
@@ -19,7 +20,7 @@ pub fn round(edit trial: Trial, goal: Goal, max_steps: Size) -> Size {
     trial.diagram.polygons.map(corners => polygons.is_sliver(corners, goal.boundary.resolution))
   var taken = Set<(u64, u64)>()
   for i, seed in trial.seeds {
-    if is_staying[i] { _ = taken.add(bits_of(seed.position)) }
+    if is_staying[i] { _ = taken.add(keys.by_bits(seed.position)) }
   }
 
   moved = List.filled_by(trial.seeds.size, i => {
@@ -30,11 +31,9 @@ pub fn round(edit trial: Trial, goal: Goal, max_steps: Size) -> Size {
 
     // Distant sites can win the whole boundary in turn, and two at one point couldn't be tuned.
     aside = center.mix(corners[0], 1.0 / (F64(i) + 2.0))
-    Seed { ..seed, position: if taken.has(bits_of(center)) { aside } else { center } }
+    Seed { ..seed, position: if taken.has(keys.by_bits(center)) { aside } else { center } }
   })
 
   trial = start.warm(goal, moved)
   steps
 }
-
-fn bits_of(point: Point) -> (u64, u64) { (point.x.bits(), point.y.bits()) }

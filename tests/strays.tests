@@ -116,6 +116,15 @@ test "two distant sites aren't centered onto one point" {
   expect_fit_in_proportion(square(), targets, FitOptions { centering_rounds: 2 })
 }
 
+// This is today's behavior, which NOTES.md asks about.
+test "a distant site is centered beside one at 0, but right onto one at -0" {
+  boundary = Boundary(square().corners.map(corner => corner / 2.0 - point(1.0, 1.0)))
+  (stray, options) = (target(3e16, 1e16, 3.0), FitOptions { centering_rounds: 1 })
+  expect fit(boundary, [target(0.0, 0.0), stray], options) is :fitted(_)
+  expect fit(boundary, [target(-0.0, 0.0), stray], options) is :stalled(layout)
+    and layout.cells[1].is_empty()
+}
+
 test "the others are centered as if a missing position weren't there" {
   options = FitOptions { centering_rounds: 20 }
   found = fit(field(), crops() + [target(-3.4e38, 20.0, 4.0)], options).layout().cells
