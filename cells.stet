@@ -20,7 +20,7 @@ import ./geometry/ordering
 import ./geometry/polygons
 import ./pairs
 import ./tolerances { default_tolerance }
-import ./trees/division { Division, Seam, joins_two_cells }
+import ./trees/nesting { Nesting, Plan, is_nesting_of }
 import ./trees/outline as outlines { Outline }
 import ./trees/touching
 

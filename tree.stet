@@ -1,4 +1,4 @@
-// Lays out a whole tree, by dividing each group's cell among its children.
+// The call that lays out a whole tree, and the regions that it returns.
 
 part of cells
 
@@ -115,9 +115,9 @@ pub fn fit_tree(boundary: Boundary, nodes: [Node], options: TreeOptions = TreeOp
   claim if succeeds { has_summed_targets(result.layout().regions) }
 
   outline = Outline(nodes)
-  shares = leaf_shares(outline)
-  target_areas = node_targets(boundary, outline, shares)
-  nesting = closest_nesting(boundary, outline, drawn_shares(shares), options)
+  given_shares = checked_shares(outline)
+  target_areas = node_areas(boundary, outline, given_shares)
+  nesting = Nesting(boundary, outline, plan_for(boundary, outline, given_shares), options)
   regions = regions_of(outline, nesting, target_areas, options.least_border, boundary.resolution)
   area_errors = regions.map(region => region.area_error)
   layout = TreeLayout { regions, steps: nesting.steps }
@@ -128,7 +128,7 @@ pub fn fit_tree(boundary: Boundary, nodes: [Node], options: TreeOptions = TreeOp
 // allow(slow-guard): It's one pass, and importers would prove a `proved require` again.
 fn regions_of(
   outline: Outline,
-  nesting: Division,
+  nesting: Nesting,
   target_areas: [F64],
   least_border: LeastBorder,
   resolution: F64,
@@ -169,7 +169,7 @@ fn regions_of(
 
 fn sibling_lists(
   outline: Outline,
-  nesting: Division,
+  nesting: Nesting,
   least_border: LeastBorder,
   resolution: F64,
 ) -> List<List<Size>> {
@@ -196,7 +196,7 @@ fn sibling_lists(
 
 fn leaf_lists(
   outline: Outline,
-  nesting: Division,
+  nesting: Nesting,
   least_border: LeastBorder,
   resolution: F64,
 ) -> List<List<Size>> {
@@ -213,7 +213,7 @@ fn leaf_lists(
 }
 
 // Checks the tree, and returns each node's own share. A group's is 0.
-fn leaf_shares(outline: Outline) -> List<F64> fails TreeError {
+fn checked_shares(outline: Outline) -> List<F64> fails TreeError {
   claim succeeds == are_usable_shares(outline.entries.map(entry => entry.share else 0.0))
   claim if succeeds {
     identical(result, outline.entries.map(entry => entry.share else 0.0))
@@ -229,139 +229,43 @@ fn leaf_shares(outline: Outline) -> List<F64> fails TreeError {
   shares
 }
 
-// A leaf that's too small to draw mustn't add to its groups' cells, or its siblings would get that.
-fn drawn_shares(shares: [F64]) -> List<F64> {
-  require not shares.is_empty()
-
-  fractions = fractions_of_total(shares)
-  List.filled_by(shares.size, i => if leaving_out.is_drawable(fractions[i]) {
-    shares[i]
-  } else {
-    0.0
-  })
-}
-
-fn node_targets(boundary: Boundary, outline: Outline, shares: [F64]) -> List<F64> {
-  require shares.size == outline.entries.size > 0
-  claim result.size == shares.size and every i, entry in outline.entries {
+// Takes each node's own share, and returns its part of the boundary's area.
+fn node_areas(boundary: Boundary, outline: Outline, own_shares: [F64]) -> List<F64> {
+  require own_shares.size == outline.entries.size > 0
+  claim result.size == own_shares.size and every i, entry in outline.entries {
     identical(
       result[i],
       if entry.share is none {
         math.exact_sum(outline.children[i].map(child => result[child]))
       } else {
-        target_area(boundary, shares[i], fractions_of_total(shares)[i])
+        target_area(boundary, own_shares[i], fractions_of_total(own_shares)[i])
       },
     )
   }
 
-  fractions = fractions_of_total(shares)
-  outline.sum_up(List.filled_by(shares.size, i => target_area(boundary, shares[i], fractions[i])))
+  fractions = fractions_of_total(own_shares)
+  outline.sum_up(
+    List.filled_by(own_shares.size, i => target_area(boundary, own_shares[i], fractions[i]))
+  )
 }
 
-// Returns the shares with each group's filled in. They're scaled so that no sum overflows, and by a
-// power of two, so that a tie stays a tie.
-fn group_shares(outline: Outline, shares: [F64]) -> List<F64> {
-  require shares.size == outline.entries.size > 0
+fn plan_for(boundary: Boundary, outline: Outline, given_shares: [F64]) -> Plan {
+  require given_shares.size == outline.entries.size > 0
 
-  (_, exponent) = (shares.max() else never).frexp()
-  outline.sum_up(shares.map(share => share.ldexp(-exponent)))
-}
-
-// A tighter tolerance gives each group a slightly different cell, in which a tiny leaf may do
-// worse. So a tree that then misses the default tolerance is laid out again with that.
-fn closest_nesting(
-  boundary: Boundary,
-  outline: Outline,
-  own_shares: [F64],
-  options: TreeOptions,
-) -> Division {
-  require own_shares.size == outline.entries.size > 0
-  claim is_nesting_of(outline, result)
-
-  shares = group_shares(outline, own_shares)
-  target_areas = node_targets(boundary, outline, own_shares)
-  first = nest(boundary, outline, shares, target_areas, options)
-  if options.tolerance >= default_tolerance or first.has_run_out { return first }
-  if meets_default(first, target_areas) { return first }
-
-  usual = TreeOptions { ..options, tolerance: default_tolerance }
-  second = nest(boundary, outline, shares, target_areas, usual)
-  steps = total_steps(first.steps, second.steps)
-  kept = if meets_default(second, target_areas) { second } else { first }
-  Division { ..kept, steps }
-}
-
-fn meets_default(nesting: Division, target_areas: [F64]) -> Bool {
-  require nesting.polygons.size == target_areas.size
-
-  errors =
-    List.filled_by(target_areas.size, i => polygons.area(nesting.polygons[i]) - target_areas[i])
-  tolerances.are_within(errors, target_areas, default_tolerance)
-}
-
-// Divides the boundary among the top-level nodes, and then each group's cell among its children.
-// The result has a polygon for each node, and the seams of all the groups.
-fn nest(
-  boundary: Boundary,
-  outline: Outline,
-  shares: [F64],
-  target_areas: [F64],
-  options: TreeOptions,
-) -> Division {
-  require shares.size == target_areas.size == outline.entries.size
-  claim is_nesting_of(outline, result)
-
-  heights = outline.heights()
-  var all = Division { polygons: List.filled(shares.size, List<Point>()) }
-  for turn in 0..shares.size + 1 {
-    invariant every seam in all.seams { (outline.entries[seam.a].parent else -1) + 1 < turn }
-
-    parent = Size.of(turn - 1)  // The top-level nodes have none.
-    siblings = if parent is some(i) { outline.children[i] } else { outline.top }
-    cell = if parent is some(i) { all.polygons[i] } else { boundary.corners }
-    if siblings.is_empty() { continue }
-
-    error = if parent is some(i) {
-      (polygons.area(cell) / target_areas[i] - 1.0).abs()
-    } else {
-      0.0
-    }
-
-    levels_below = siblings.map(i => heights[i]).max() else never
-    division = Division(boundary, cell, siblings.map(i => shares[i]), FitOptions {
-      tolerance: tolerance_for_group(options.tolerance, error, levels_below),
-      max_steps: options.max_steps,
-      centering_rounds: options.centering_rounds,
-      // A seam that's too short for two groups may be long enough for their leaves.
-      least_border: 0.0,
-    })
-
-    all.place(division, siblings)
-  }
-
-  all
-}
-
-// Whether there's a polygon for each node, and each seam is between two siblings that have cells.
-fn is_nesting_of(outline: Outline, nesting: Division) -> Bool {
-  nesting.polygons.size == outline.entries.size and nesting.seams.all(seam => {
-    joins_two_cells(seam, nesting.polygons)
-      and outline.entries[seam.a].parent == outline.entries[seam.b].parent
+  // A leaf that's too small to draw mustn't add to its groups' cells, or its siblings would get
+  // that.
+  fractions = fractions_of_total(given_shares)
+  drawn_shares = List.filled_by(given_shares.size, i => {
+    if leaving_out.is_drawable(fractions[i]) { given_shares[i] } else { 0.0 }
   })
-}
 
-// Children inherit their group's error, so only the rest of the tolerance is theirs to use. That's
-// split evenly among this division, those below it, and a margin for rounding.
-fn tolerance_for_group(
-  tolerance: Tolerance,
-  inherited_error: F64,
-  levels_below: Size,
-) -> Tolerance {
-  parts = F64(levels_below) + 2.0
-  rest = (tolerance - inherited_error) / (1.0 + inherited_error)
-
-  // A group that has missed has none left, but is still divided as closely as the others.
-  Tolerance.of(rest / parts) else Tolerance.of(tolerance / parts) else tolerance
+  // The shares are scaled so that no sum overflows, and by a power of two, so that a tie stays a
+  // tie.
+  (_, exponent) = (drawn_shares.max() else never).frexp()
+  Plan {
+    summed_shares: outline.sum_up(drawn_shares.map(share => share.ldexp(-exponent))),
+    drawn_areas: node_areas(boundary, outline, drawn_shares),
+  }
 }
 
 // The claims above are written in these terms.

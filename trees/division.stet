@@ -4,11 +4,10 @@ import ../boundary as boundaries { Boundary }
 import ../cells { Cell, Fit, FitOptions, Target }
 import ../geometry/borders { Border }
 import ../geometry/exact { Point, Seed }
-import ../geometry/ordering { are_distinct_indexes }
-import ../pairs { Contact }
+import ../geometry/ordering
 import ./sowing
 
-// There's a polygon for each sibling, in the same order.
+// One group's cell, divided. There's a polygon for each sibling, in the same order.
 pub data Division {
   polygons: List<List<Point>>,
   seams: List<Seam> = [],
@@ -21,6 +20,13 @@ pub data Seam { a: Size, b: Size, border: Border }
 
 pub fn joins_two_cells(seam: Seam, polygons: [List<Point>]) -> Bool {
   seam.a < seam.b < polygons.size and polygons[seam.a].size > 0 and polygons[seam.b].size > 0
+}
+
+// Returns the same seam in a longer list, where each sibling is at the given index.
+pub fn Seam.renumbered(self, indexes: [Size]) -> Seam {
+  require @a < indexes.size and @b < indexes.size
+
+  Seam { ..self, a: indexes[@a], b: indexes[@b] }
 }
 
 // The cell is a part of the whole boundary, and may be empty. The shares' sum has to be finite.
@@ -39,15 +45,10 @@ pub fn Division.new(
   members = larger_than_slivers(boundary, shares)
   if members.size > 1 and fitted(boundary, members.map(i => shares[i]), options) is some(fit) {
     found = fit.layout().cells
-    division.place(
-      Division {
-        polygons: found.map(each => each.corners),
-        seams: seams_among(found, boundary.resolution),
-        steps: fit.layout().steps,
-        has_run_out: fit is :out_of_steps(_),
-      },
-      members,
-    )
+    for at, each in found { division.polygons[members[at]] = each.corners }
+    division.seams = seams_among(found, boundary.resolution).map(seam => seam.renumbered(members))
+    division.steps = fit.layout().steps
+    division.has_run_out = fit is :out_of_steps(_)
   }
 
   // It's an only child, or else the cell is too thin to divide.
@@ -58,41 +59,6 @@ pub fn Division.new(
   }
 
   division
-}
-
-// Makes a group's division a part of this one, with its siblings at the given indexes.
-// allow(slow-guard): It's one pass, and importers would prove a `proved require` again.
-pub fn Division.place(edit self, group: Division, indexes: [Size]) {
-  require indexes.size == group.polygons.size
-  require every i in indexes { i < @polygons.size }
-  require every seam in group.seams { joins_two_cells(seam, group.polygons) }
-  claim @polygons.size == old @polygons.size and every i in 0..@polygons.size {
-    indexes.has(i) or @polygons[i].size == (old @polygons)[i].size
-  }
-
-  claim if ordering.is_rising(indexes) {
-    every seam in @seams {
-      (any earlier in old @seams { earlier.a == seam.a and earlier.b == seam.b })
-        or (joins_two_cells(seam, @polygons) and indexes.has(seam.a) and indexes.has(seam.b))
-    }
-  }
-
-  for at, corners in group.polygons { @polygons[indexes[at]] = corners }
-
-  @seams.append(group.seams.map(seam => Seam { ..seam, a: indexes[seam.a], b: indexes[seam.b] }))
-  @steps = cells.total_steps(@steps, group.steps)
-  @has_run_out = @has_run_out or group.has_run_out
-}
-
-// Measures the border along each seam.
-// allow(slow-guard): It's one pass, and importers would prove a `proved require` again.
-pub fn Division.contacts(self, resolution: F64) -> List<Contact> {
-  require every seam in @seams { joins_two_cells(seam, @polygons) }
-
-  @seams.filter_map(seam => {
-    length = try seam.border.shared_length(@polygons[seam.a], @polygons[seam.b], resolution)
-    Contact { a: seam.a, b: seam.b, length }
-  })
 }
 
 // Returns the indexes of the shares whose parts of this cell are over the resolution squared. Any
