@@ -6,7 +6,7 @@ import ./geometry/exact { Point, Seed }
 import ./geometry/ordering { are_distinct_indexes, is_rising }
 import ./geometry/polygons
 import ./geometry/triangulation { Triangulation }
-import ./pairs { Contact, LeastBorder }
+import ./pairs { Contact, LeastBorder, joins_two_cells }
 import ./slivers
 
 // Above this, it's faster to cut a cell from the boundary's box and then see whether it's inside.
@@ -15,14 +15,6 @@ const many_corners = 32
 // There's a polygon for each seed, in the same order, and one contact for each pair of neighbors.
 pub type Diagram { pub readonly polygons: List<List<Point>>, pub readonly contacts: List<Contact> }
   claim every contact in @contacts { joins_two_cells(contact, @polygons) }
-
-pub spec fn joins_two_cells(contact: Contact, cells: [List<Point>]) -> Bool {
-  contact.a != contact.b
-    and contact.a < cells.size
-    and cells[contact.a].size > 0
-    and contact.b < cells.size
-    and cells[contact.b].size > 0
-}
 
 // It's fastest if the seeds are in `along_curve` order. Of the heaviest seeds at one position, any
 // one may get the cell.
@@ -122,14 +114,7 @@ pub fn without_slivers(boundary: Boundary, seeds: [Seed]) -> Diagram {
   var cells = List.filled(seeds.size, List<Point>())
   for at, corners in take found { cells[members[at]] = corners }
 
-  Diagram {
-    polygons: cells,
-    contacts: contacts.map(contact => Contact {
-      ..contact,
-      a: members[contact.a],
-      b: members[contact.b],
-    }),
-  }
+  Diagram { polygons: cells, contacts: contacts.map(contact => contact.renumbered(members)) }
 }
 
 // Returns the index of one seed at each position: the heaviest, or the first of those that tie.

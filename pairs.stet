@@ -9,6 +9,21 @@ pub type LeastBorder = F64 where 0.0 <= it <= 1.0
 // The cells at indexes a and b share a border of this length.
 pub data Contact { a: Size, b: Size, length: F64 }
 
+pub fn joins_two_cells(contact: Contact, cells: [List<Point>]) -> Bool {
+  contact.a != contact.b
+    and contact.a < cells.size
+    and cells[contact.a].size > 0
+    and contact.b < cells.size
+    and cells[contact.b].size > 0
+}
+
+// Returns the same contact in another list of cells, where each is at the given index.
+pub fn Contact.renumbered(self, indexes: [Size]) -> Contact {
+  require @a < indexes.size and @b < indexes.size
+
+  Contact { ..self, a: indexes[@a], b: indexes[@b] }
+}
+
 // Returns the pairs whose border is long enough for either cell. If each cell decided for itself,
 // being neighbors wouldn't be mutual.
 // allow(slow-guard): It's one pass, and importers would prove a `proved require` again.

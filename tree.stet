@@ -184,13 +184,8 @@ fn sibling_lists(
     }
   }
 
-  // With no least border, the seams needn't be measured.
-  kept = if least_border == 0.0 {
-    nesting.seams.map(seam => (seam.a, seam.b))
-  } else {
-    pairs.long_enough(nesting.contacts(resolution), nesting.polygons, least_border, resolution)
-  }
-
+  found = nesting.seams.map(seam => seam.contact)
+  kept = pairs.long_enough(found, nesting.polygons, least_border, resolution)
   pairs.partners(outline.entries.size, kept)
 }
 

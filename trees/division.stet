@@ -5,6 +5,7 @@ import ../cells { Cell, Fit, FitOptions, Target }
 import ../geometry/borders { Border }
 import ../geometry/exact { Point, Seed }
 import ../geometry/ordering
+import ../pairs { Contact, joins_two_cells }
 import ./sowing
 
 // One group's cell, divided. There's a polygon for each sibling, in the same order.
@@ -15,18 +16,18 @@ pub data Division {
   has_run_out: Bool = false,
 }
 
-// The siblings at indexes a and b meet along this border.
-pub data Seam { a: Size, b: Size, border: Border }
+// A contact between two siblings, and the line that it's on. Their leaves may meet along that line.
+pub data Seam { contact: Contact, border: Border }
 
-pub fn joins_two_cells(seam: Seam, polygons: [List<Point>]) -> Bool {
-  seam.a < seam.b < polygons.size and polygons[seam.a].size > 0 and polygons[seam.b].size > 0
+// A seam names the earlier sibling first.
+pub fn Seam.is_sound(self, polygons: [List<Point>]) -> Bool {
+  @contact.a < @contact.b and joins_two_cells(@contact, polygons)
 }
 
-// Returns the same seam in a longer list, where each sibling is at the given index.
 pub fn Seam.renumbered(self, indexes: [Size]) -> Seam {
-  require @a < indexes.size and @b < indexes.size
+  require @contact.a < indexes.size and @contact.b < indexes.size
 
-  Seam { ..self, a: indexes[@a], b: indexes[@b] }
+  Seam { ..self, contact: @contact.renumbered(indexes) }
 }
 
 // The cell is a part of the whole boundary, and may be empty. The shares' sum has to be finite.
@@ -37,7 +38,7 @@ pub fn Division.new(
   options: FitOptions,
 ) -> Division {
   claim result.polygons.size == shares.size
-  claim every seam in result.seams { joins_two_cells(seam, result.polygons) }
+  claim every seam in result.seams { seam.is_sound(result.polygons) }
 
   var division = Division { polygons: List.filled(shares.size, List<Point>()) }
   boundary = boundaries.part_of(whole, cell) else return division
@@ -91,19 +92,19 @@ fn seams_among(found: [Cell], resolution: F64) -> List<Seam> {
     every b in cell.neighbors { b < found.size }
   }
 
-  claim not cells.has_sound_neighbors(found) or every seam in result {
-    seam.a < seam.b < found.size
-      and found[seam.a].corners.size > 0
-      and found[seam.b].corners.size > 0
-  }
+  claim not cells.has_sound_neighbors(found)
+    or every seam in result { seam.is_sound(found.map(cell => cell.corners)) }
 
   seeds = found.map(cell => Seed { position: cell.site.position, weight: cell.site.weight })
   var seams = List<Seam>()
   for a, cell in found {
     for b in cell.neighbors {
-      if a < b {
-        seams.push(Seam { a, b, border: Border.between(seeds[a], seeds[b], resolution) })
-      }
+      if a >= b { continue }
+
+      // The fit measured the same length to call them neighbors, but a Cell doesn't keep it.
+      border = Border.between(seeds[a], seeds[b], resolution)
+      length = border.shared_length(cell.corners, found[b].corners, resolution) else continue
+      seams.push(Seam { contact: Contact { a, b, length }, border })
     }
   }
 

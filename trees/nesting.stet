@@ -5,9 +5,8 @@ import ../cells { FitOptions, TreeOptions, total_steps }
 import ../geometry/exact { Point }
 import ../geometry/ordering
 import ../geometry/polygons
-import ../pairs { Contact }
 import ../tolerances { Tolerance, default_tolerance }
-import ./division { Division, Seam, joins_two_cells }
+import ./division { Division, Seam }
 import ./outline { Outline }
 
 // The divisions of all the groups together. There's a polygon for each node of the tree.
@@ -57,7 +56,9 @@ fn nest(boundary: Boundary, outline: Outline, plan: Plan, options: TreeOptions) 
   heights = outline.heights()
   var nesting = Nesting { polygons: List.filled(outline.entries.size, List<Point>()) }
   for turn in 0..outline.entries.size + 1 {
-    invariant every seam in nesting.seams { (outline.entries[seam.a].parent else -1) + 1 < turn }
+    invariant every seam in nesting.seams {
+      (outline.entries[seam.contact.a].parent else -1) + 1 < turn
+    }
 
     parent = Size.of(turn - 1)  // The top-level nodes have none.
     siblings = if parent is some(i) { outline.children[i] } else { outline.top }
@@ -90,15 +91,19 @@ fn nest(boundary: Boundary, outline: Outline, plan: Plan, options: TreeOptions) 
 fn Nesting.place(edit self, group: Division, indexes: [Size]) {
   require indexes.size == group.polygons.size
   require every i in indexes { i < @polygons.size }
-  require every seam in group.seams { joins_two_cells(seam, group.polygons) }
+  require every seam in group.seams { seam.is_sound(group.polygons) }
   claim @polygons.size == old @polygons.size and every i in 0..@polygons.size {
     indexes.has(i) or @polygons[i].size == (old @polygons)[i].size
   }
 
   claim if ordering.is_rising(indexes) {
     every seam in @seams {
-      (any earlier in old @seams { earlier.a == seam.a and earlier.b == seam.b })
-        or (joins_two_cells(seam, @polygons) and indexes.has(seam.a) and indexes.has(seam.b))
+      (any earlier in old @seams {
+        earlier.contact.a == seam.contact.a and earlier.contact.b == seam.contact.b
+      })
+        or (seam.is_sound(@polygons)
+          and indexes.has(seam.contact.a)
+          and indexes.has(seam.contact.b))
     }
   }
 
@@ -109,22 +114,11 @@ fn Nesting.place(edit self, group: Division, indexes: [Size]) {
   @has_run_out = @has_run_out or group.has_run_out
 }
 
-// Measures the border along each seam.
-// allow(slow-guard): It's one pass, and importers would prove a `proved require` again.
-pub fn Nesting.contacts(self, resolution: F64) -> List<Contact> {
-  require every seam in @seams { joins_two_cells(seam, @polygons) }
-
-  @seams.filter_map(seam => {
-    length = try seam.border.shared_length(@polygons[seam.a], @polygons[seam.b], resolution)
-    Contact { a: seam.a, b: seam.b, length }
-  })
-}
-
 // Whether there's a polygon for each node, and each seam is between two siblings that have cells.
 pub fn is_nesting_of(outline: Outline, nesting: Nesting) -> Bool {
   nesting.polygons.size == outline.entries.size and nesting.seams.all(seam => {
-    joins_two_cells(seam, nesting.polygons)
-      and outline.entries[seam.a].parent == outline.entries[seam.b].parent
+    seam.is_sound(nesting.polygons)
+      and outline.entries[seam.contact.a].parent == outline.entries[seam.contact.b].parent
   })
 }
 

@@ -17,7 +17,8 @@ pub fn leaf_contacts(
 ) -> List<Contact> {
   require cells.size == outline.entries.size
   require every seam in seams {
-    seam.a < seam.b < cells.size and outline.entries[seam.a].depth == outline.entries[seam.b].depth
+    seam.is_sound(cells)
+      and outline.entries[seam.contact.a].depth == outline.entries[seam.contact.b].depth
   }
 
   claim every contact in result {
@@ -28,8 +29,14 @@ pub fn leaf_contacts(
 
   var contacts = List<Contact>()
   for seam in seams {
-    near = leaves_along(seam.border, seam.a, outline, cells, resolution)
-    far = leaves_along(seam.border, seam.b, outline, cells, resolution)
+    // Two leaves that are siblings have been measured already.
+    if [seam.contact.a, seam.contact.b].all(node => outline.entries[node].share is not none) {
+      contacts.push(seam.contact)
+      continue
+    }
+
+    near = leaves_along(seam.border, seam.contact.a, outline, cells, resolution)
+    far = leaves_along(seam.border, seam.contact.b, outline, cells, resolution)
     for (a, first) in near {
       for (b, second) in far {
         length = seam.border.overlap(first, second, resolution) else continue
