@@ -8,6 +8,7 @@ pub const default_tolerance: Tolerance = 1e-6
 // an area minus its target.
 pub fn are_within(errors: [F64], targets: [F64], tolerance: F64) -> Bool {
   require errors.size == targets.size
+  claim result == every i, error in errors { error.abs() <= tolerance * targets[i] }
 
   for i, error in errors {
     if not (error.abs() <= tolerance * targets[i]) { return false }

@@ -246,6 +246,7 @@ fn node_areas(boundary: Boundary, outline: Outline, own_shares: [F64]) -> List<F
 
 fn plan_for(boundary: Boundary, outline: Outline, given_shares: [F64]) -> Plan {
   require given_shares.size == outline.entries.size > 0
+  claim result.summed_shares.size == result.drawn_areas.size == outline.entries.size
 
   // A leaf that's too small to draw mustn't add to its groups' cells, or its siblings would get
   // that.
