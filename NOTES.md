@@ -38,5 +38,5 @@ In a tree:
 - A group runs out of steps if its last tuning uses all of them short of its own aim, which is closer than the tolerance.
 - If a tree has a tighter tolerance than the default, and misses even the default without running out, it's laid out again with the default. That layout is used if it meets the default. The steps of both count.
 - A leaf that's too small to draw still counts toward its groups' targets, but not toward their cells. So a group that's tiny itself can miss by that much.
-- A group's cell is too thin to divide when dividing it would leave its largest child nothing, or when its children's starting positions round to the same point. Of several largest children, the first gets it.
+- A group's cell is too thin to divide when dividing it would leave its largest child nothing, or when its children's starting positions round to the same point. The largest child then gets it, or the first of those that tie.
 - Any other child whose part of its parent's cell is no more than the resolution squared is empty, even with no steps allowed.

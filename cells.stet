@@ -139,7 +139,7 @@ fn cells_around(boundary: Boundary, sites: [Site], least_border: LeastBorder) ->
 // by their total. A share of 0 gets an empty cell, and so does one that's too small to draw.
 pub data Target { label: Text, position: Point, share: F64 }
 
-// A finite number that isn't negative.
+// This is any finite number that isn't negative.
 pub type Tolerance = tolerances.Tolerance
 
 pub data FitOptions {
