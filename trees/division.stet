@@ -30,7 +30,8 @@ pub fn Seam.renumbered(self, indexes: [Size]) -> Seam {
   Seam { ..self, contact: @contact.renumbered(indexes) }
 }
 
-// The cell is a part of the whole boundary, and may be empty. The shares' sum has to be finite.
+// The cell is a part of the whole boundary, and may be empty. Each sibling's share is the sum of
+// its drawn leaves', and their total has to be finite.
 pub fn Division.new(
   whole: Boundary,
   cell: [Point],

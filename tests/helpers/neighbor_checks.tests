@@ -20,8 +20,9 @@ pub data Leeway {
 // of four resolutions may then measure less, and a wedge may be as sharp, and so as long, as any.
 pub const for_cells = Leeway { shortest_border: 0.1, reach: 1.0, longest_wedge: F64.infinity() }
 
-// A tree chooses its own positions, so those don't come up, and it's held to more. Its reach is
-// shorter, to find short borders and to pass over a gap that has several tiny leaves in it.
+// A tree chooses its own positions, and no search has found either in one, so it's held to more.
+// Its reach is shorter, to find short borders and to pass over a gap with several cells' tips in
+// it.
 pub const for_trees = Leeway { shortest_border: 0.4, reach: 0.1, longest_wedge: 1e4 }
 
 // The polygons in the pool list only each other, and do so when they share a border. That's left
